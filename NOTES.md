@@ -1,0 +1,20 @@
+# Notes
+
+## Open questions about the spec
+- **Does turning a card back use up a turn?** Here it gives the turn back: the limit is on how many
+  cards lie turned at once. So no deal can be played into a dead end.
+- **May the player read a card's other side before turning it?** Here yes, since otherwise the
+  choice of card would be a guess. The hidden face still counts for nothing.
+- **When is a paradox explained?** Here at the start of each deal, and whenever the player asks for
+  a check. It isn't announced after every turn, which would solve the puzzle for the player.
+
+## Rules that must always hold
+1. I win only when every card has a label, and each label equals the truth of the card's upward
+   sentence under those labels. When that's so, I'm never refused the win.
+2. Every deal starts in paradox: no way of labeling it works until I turn a card.
+3. Every deal can be repaired within its turn limit.
+4. I can never have more cards turned than the limit, and a move that's refused changes nothing.
+5. The cards cited as a contradiction really can't all be labeled consistently, however the other
+   cards are labeled, and no smaller group would do.
+6. Each step of the walk through a paradox follows from the steps before it.
+7. A sentence means what its words say.

@@ -1,0 +1,180 @@
+// Builds the argument that shows why a circle of cards can't be labeled.
+import ./cards { CardSet, Labels, Layout, Seat, are_right, is_right, max_cards }
+
+// The labels that an argument has supposed or deduced so far.
+pub data Known { trues: CardSet = CardSet {}, falses: CardSet = CardSet {} }
+
+pub type Walk =
+  | clash(card: Seat)                             // The card's sentence disagrees with its label.
+  | deduce(card: Seat, after: Known, rest: Walk)  // The card's sentence settles more labels.
+  | suppose(card: Seat, if_true: Walk, if_false: Walk)
+
+pub fn Known.cards(self) -> CardSet { @trues.union(@falses) }
+
+pub fn Known.supposing(self, card: Seat, label: Bool) -> Known {
+  if label {
+    Known { ..self, trues: @trues.including(card) }
+  } else {
+    Known { ..self, falses: @falses.including(card) }
+  }
+}
+
+fn Known.allows(self, labels: Labels) -> Bool {
+  @trues.without(labels).is_empty() and @falses.within(labels).is_empty()
+}
+
+// Keeps only the labels that these share.
+fn Known.shared_with(self, labels: Labels) -> Known {
+  claim result.allows(labels)
+  claim every other: Labels {
+    if @allows(other) { result.allows(other) }
+  }
+
+  Known { trues: @trues.within(labels), falses: @falses.without(labels) }
+}
+
+// The number of steps in the walk, counting each supposition as one.
+pub fn Walk.length(self) -> Int {
+  match self {
+    :clash(_) => 1
+    :deduce(_, _, rest) => 1 + rest.length()
+    :suppose(_, if_true, if_false) => 2 + if_true.length() + if_false.length()
+  }
+}
+
+// Each step uses one card of the circle and follows from what's known by then, and each branch ends
+// in a card that can't be right.
+pub spec fn is_sound(walk: Walk, layout: Layout, circle: CardSet, known: Known) -> Bool {
+  match walk {
+    :clash(card) => circle.has(card) and cannot_be_right(layout, card, known)
+    :deduce(card, after, rest) => circle.has(card)
+      and follows(layout, card, known, after)
+      and is_sound(rest, layout, circle, after)
+    :suppose(card, if_true, if_false) => is_sound(
+      if_true,
+      layout,
+      circle,
+      known.supposing(card, true),
+    ) and is_sound(if_false, layout, circle, known.supposing(card, false))
+  }
+}
+
+spec fn cannot_be_right(layout: Layout, card: Seat, known: Known) -> Bool {
+  every labels: Labels {
+    if known.allows(labels) { not is_right(layout, card, labels) }
+  }
+}
+
+spec fn follows(layout: Layout, card: Seat, known: Known, after: Known) -> Bool {
+  every labels: Labels {
+    if known.allows(labels) and is_right(layout, card, labels) { after.allows(labels) }
+  }
+}
+
+// A sound walk never rules out labels that work.
+pub proof fn sound_walk_refutes(
+  walk: Walk,
+  layout: Layout,
+  circle: CardSet,
+  known: Known,
+  labels: Labels,
+) {
+  require is_sound(walk, layout, circle, known), known.allows(labels)
+  claim not are_right(layout, circle, labels)
+}
+
+// Returns a walk of the fewest steps. The circle has to be a contradiction.
+pub fn through(layout: Layout, circle: CardSet) -> Walk {
+  claim is_sound(result, layout, circle, Known {})
+
+  var found = Map<Known, Walk>()
+  shortest(layout, circle, Known {}, edit found)
+}
+
+// `found` keeps the answer for each state of knowledge, of which there are at most 3 to the 8th.
+fn shortest(layout: Layout, circle: CardSet, known: Known, edit found: Map<Known, Walk>) -> Walk {
+  proved require every start, walk in found { is_sound(walk, layout, circle, start) }
+  claim every start, walk in found { is_sound(walk, layout, circle, start) }
+  claim is_sound(result, layout, circle, known)
+
+  if found.get(known) is some(walk) { return walk }
+
+  var options = List<Walk>(), mentioned = CardSet {}
+  for card in 0..layout.cards.size {
+    invariant every start, walk in found { is_sound(walk, layout, circle, start) }
+    invariant every walk in options { is_sound(walk, layout, circle, known) }
+
+    if not circle.has(card) { continue }
+    mentioned = mentioned.union(layout.upward(card).subjects(layout.cards))
+    if not is_easy_to_read(layout, card, known) { continue }
+    after = consequences(layout, card, known) else return :clash(card)
+    if after != known {
+      options.push(:deduce(card, after, shortest(layout, circle, after, edit found)))
+    }
+  }
+
+  // A tie goes to the earlier option, so the circle's own cards come before those that they
+  // mention.
+  for card in circle.seats() + mentioned.without(circle).seats() {
+    invariant every start, walk in found { is_sound(walk, layout, circle, start) }
+    invariant every walk in options { is_sound(walk, layout, circle, known) }
+
+    if known.cards().has(card) { continue }
+    if_true = shortest(layout, circle, known.supposing(card, true), edit found)
+    if_false = shortest(layout, circle, known.supposing(card, false), edit found)
+    options.push(:suppose(card, if_true, if_false))
+  }
+
+  best = options.min_by(walk => walk.length()) else panic("the circle isn't a contradiction")
+  found[known] = best
+  best
+}
+
+// A step goes from a card's label to what it speaks of, or from the truth of its sentence to its
+// label. Anything subtler is left to a supposition, which spells it out.
+fn is_easy_to_read(layout: Layout, card: Seat, known: Known) -> Bool {
+  require card < layout.cards.size
+
+  if known.cards().has(card) { return true }
+
+  var can_be_true = false, can_be_false = false
+  for bits in 0..256 {
+    labels = Labels { bits: u8(bits) }
+    if not known.allows(labels) { continue }
+    if layout.upward(card).is_true(layout.cards, labels) {
+      can_be_true = true
+    } else {
+      can_be_false = true
+    }
+  }
+
+  can_be_true != can_be_false
+}
+
+// Returns all that's known once this card has to agree with its label, or none if it can't.
+fn consequences(layout: Layout, card: Seat, known: Known) -> Known? {
+  require card < layout.cards.size
+  claim if result is some(after) {
+    follows(layout, card, known, after)
+  } else {
+    cannot_be_right(layout, card, known)
+  }
+
+  everyone = CardSet.first(max_cards)
+  var common = Known { trues: everyone, falses: everyone }, is_possible = false
+  for bits in 0..256 {
+    invariant every labels: Labels {
+      if labels.bits < bits and known.allows(labels) and is_right(layout, card, labels) {
+        is_possible and common.allows(labels)
+      }
+    }
+
+    labels = Labels { bits: u8(bits) }
+    if known.allows(labels) and layout.agrees(card, labels) {
+      common = common.shared_with(labels)
+      is_possible = true
+    }
+  }
+
+  if is_possible { common } else { none }
+}

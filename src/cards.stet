@@ -131,6 +131,18 @@ pub fn Layout.all_agree(self, group: CardSet, labels: Labels) -> Bool {
   true
 }
 
+// Returns the cards whose labels are wrong.
+pub fn Layout.disagreeing(self, labels: Labels) -> CardSet {
+  claim every seat in 0..max_cards { result.has(seat) == not is_right(self, seat, labels) }
+
+  var wrong = CardSet {}
+  for seat in 0..@cards.size {
+    if not @agrees(seat, labels) { wrong = wrong.including(seat) }
+  }
+
+  wrong
+}
+
 // The rest of this file gives the rules of the game, in the terms that the claims use.
 
 // How many of the first `size` cards have this color and are labeled true.

@@ -1,0 +1,47 @@
+// A puzzle that's fit to play. `Deal.of` is the only way to make one.
+import ./cards { CardSet, Cards, Labels, Layout, is_consistent }
+import ./paradox { is_paradox }
+
+// The cards to turn, and the labels that then work.
+pub data Repair { turned: CardSet, labels: Labels }
+
+pub type Deal {
+  pub readonly cards: Cards,
+  pub readonly turn_limit: Size,
+  pub readonly repair: Repair,
+}
+  // Every deal starts in paradox.
+  claim is_paradox(Layout { cards: @cards })
+  // Every deal can be repaired within its turn limit.
+  claim @repair.turned.size() <= @turn_limit
+  claim is_consistent(Layout { cards: @cards, turned: @repair.turned }, @repair.labels)
+  // The repair needs no card that isn't on the table.
+  claim @repair.turned.without(CardSet.first(@cards.size)).is_empty()
+  claim @repair.labels.without(CardSet.first(@cards.size)).is_empty()
+
+// Returns none unless the cards start in paradox, and the repair works within the limit.
+pub fn Deal.of(cards: Cards, turn_limit: Size, repair: Repair) -> Deal? {
+  repaired = Layout { cards, turned: repair.turned }
+  everyone = repaired.everyone()
+  if not repair.turned.without(everyone).is_empty() { return none }
+  if not repair.labels.without(everyone).is_empty() { return none }
+  if repair.turned.size() > turn_limit { return none }
+  if not repaired.all_agree(everyone, repair.labels) { return none }
+  if paradox.smallest_circle(Layout { cards }) is none { return none }
+
+  Deal { cards, turn_limit, repair }
+}
+
+// Returns a repair for each labeling that has one. It turns just the cards whose fronts disagree.
+pub fn repairs(cards: Cards) -> List<Repair> {
+  fronts = Layout { cards }
+  backs = Layout { cards, turned: fronts.everyone() }
+  var found = List<Repair>()
+  for bits in 0..(1 << cards.size) {
+    labels = Labels { bits: u8(bits) }
+    turned = fronts.disagreeing(labels)
+    if backs.all_agree(turned, labels) { found.push(Repair { turned, labels }) }
+  }
+
+  found
+}

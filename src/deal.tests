@@ -1,0 +1,36 @@
+import ./cards { Seat }
+import ./samples { layout_of, ring_cards, ring_deal }
+
+fn repair(turned: [Seat], trues: [Seat]) -> Repair {
+  Repair { turned: CardSet.of(turned), labels: CardSet.of(trues) }
+}
+
+test "the ring has three repairs of one turn, and none of fewer" {
+  expect repairs(ring_cards()).filter(each => each.turned.size() <= 1)
+    == [repair([1], [0, 3]), repair([0], [2, 3]), repair([1], [1, 2, 3])]
+}
+
+test "a fair deal is accepted" { expect ring_deal().repair == repair([1], [0, 3]) }
+
+test "a deal is refused if its repair is too long, is wrong or leaves the table" {
+  expect Deal.of(ring_cards(), 0, repair([1], [0, 3])) is none
+  expect Deal.of(ring_cards(), 1, repair([1], [0])) is none
+  expect Deal.of(ring_cards(), 2, repair([1, 5], [0, 3])) is none
+  expect Deal.of(ring_cards(), 1, repair([1], [0, 3, 5])) is none
+}
+
+test "a deal is refused if it starts out consistent" {
+  expect Deal.of(layout_of([:one(0, true)]).cards, 1, repair([], [0])) is none
+}
+
+test "whatever works on some layout is found, with no needless turn" (
+  layout: Layout,
+  labels: Labels,
+) {
+  everyone = layout.everyone()
+  on_table = labels.within(everyone)
+  if layout.all_agree(everyone, on_table) {
+    expect repairs(layout.cards)
+      .any(found => found.labels == on_table and found.turned.without(layout.turned).is_empty())
+  }
+}

@@ -49,6 +49,7 @@ pub fn CardSet.including(self, seat: Seat) -> CardSet { CardSet { bits: @bits | 
 pub fn CardSet.union(self, other: CardSet) -> CardSet { CardSet { bits: @bits | other.bits } }
 pub fn CardSet.within(self, other: CardSet) -> CardSet { CardSet { bits: @bits & other.bits } }
 pub fn CardSet.without(self, other: CardSet) -> CardSet { CardSet { bits: @bits & ~other.bits } }
+pub fn CardSet.toggling(self, other: CardSet) -> CardSet { CardSet { bits: @bits ^ other.bits } }
 
 pub fn CardSet.seats(self) -> List<Seat> {
   var seats = List<Seat>()

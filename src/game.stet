@@ -1,0 +1,102 @@
+// One deal in play: the player's moves, and the judgment of the table.
+import ./cards { CardSet, Labels, Layout, Seat, is_consistent, is_right, max_cards }
+import ./deal { Deal }
+import ./paradox { is_contradiction, is_paradox }
+
+pub type Game {
+  pub readonly deal: Deal,
+  pub readonly turned: CardSet = CardSet {},
+  pub readonly labeled: CardSet = CardSet {},
+  pub readonly labels: Labels = Labels {},
+}
+  // The player never has more cards turned than the limit.
+  claim @turned.size() <= @deal.turn_limit
+  // Only a card that has a label counts as true.
+  claim @labels.without(@labeled).is_empty()
+
+pub type Refusal = not_on_table(CardSet) | too_many_turns
+
+pub type Verdict =
+  | won
+  | paradox(circle: CardSet)
+  | unlabeled(cards: CardSet)
+  | mislabeled(cards: CardSet)
+
+pub fn Game.new(take deal: Deal) -> Game {
+  claim is_paradox(result.layout())
+
+  Game { deal }
+}
+
+pub fn Game.layout(self) -> Layout { Layout { cards: @deal.cards, turned: @turned } }
+
+pub fn Game.label_of(self, seat: Seat) -> Bool? {
+  if @labeled.has(seat) { @labels.has(seat) } else { none }
+}
+
+fn Game.strangers(self, chosen: CardSet) -> CardSet {
+  chosen.without(CardSet.first(@deal.cards.size))
+}
+
+// Turns the cards over all at once, so that turning one back pays for turning another.
+pub fn Game.turn(edit self, chosen: CardSet) {
+  claim fails
+    == (not @strangers(chosen).is_empty()
+      or (old @turned).toggling(chosen).size() > @deal.turn_limit)
+  claim if fails { self == old self } else { self == Game { ..old self, turned: @turned } }
+  claim if succeeds {
+    every seat in 0..max_cards {
+      @turned.has(seat) == ((old @turned).has(seat) != chosen.has(seat))
+    }
+  }
+
+  if not @strangers(chosen).is_empty() { fail Refusal.not_on_table(@strangers(chosen)) }
+  turned = @turned.toggling(chosen)
+  if turned.size() > @deal.turn_limit { fail Refusal.too_many_turns }
+  @turned = turned
+}
+
+// Gives the cards this label, or takes their labels off if it's none.
+pub fn Game.label(edit self, chosen: CardSet, label: Bool?) {
+  claim fails == not @strangers(chosen).is_empty()
+  claim if fails { self == old self } else { @deal == old @deal and @turned == old @turned }
+  claim if succeeds {
+    every seat in 0..max_cards {
+      @label_of(seat) == if chosen.has(seat) { label } else { (old self).label_of(seat) }
+    }
+  }
+
+  if not @strangers(chosen).is_empty() { fail Refusal.not_on_table(@strangers(chosen)) }
+  @labeled = if label is none { @labeled.without(chosen) } else { @labeled.union(chosen) }
+  @labels = if label == true { @labels.union(chosen) } else { @labels.without(chosen) }
+}
+
+// Every card has a label, and each label equals the truth of its sentence under those labels.
+pub spec fn is_won(game: Game) -> Bool {
+  (every seat in 0..game.deal.cards.size { game.labeled.has(seat) })
+    and is_consistent(game.layout(), game.labels)
+}
+
+pub fn Game.verdict(self) -> Verdict {
+  claim (result is :won) == is_won(self)
+  claim (result is :paradox(_)) == is_paradox(@layout())
+  claim if result is :paradox(circle) { is_contradiction(@layout(), circle) }
+
+  // Nobody wins without turning a card.
+  claim if @turned.is_empty() { result is :paradox(_) }
+
+  // A card is never blamed for a label that's right.
+  claim if result is :mislabeled(blamed) {
+    every seat in 0..max_cards { blamed.has(seat) == not is_right(@layout(), seat, @labels) }
+  }
+
+  layout = @layout()
+  if paradox.smallest_circle(layout) is some(circle) { return :paradox(circle) }
+  unlabeled = layout.everyone().without(@labeled)
+  if not unlabeled.is_empty() { return :unlabeled(unlabeled) }
+  if layout.all_agree(layout.everyone(), @labels) {
+    :won
+  } else {
+    :mislabeled(layout.disagreeing(@labels))
+  }
+}

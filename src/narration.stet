@@ -1,0 +1,78 @@
+// Tells the walk through a paradox, a step to a line.
+import ./cards { CardSet, Layout, Seat }
+import ./paradox { is_contradiction }
+import ./walk { Known, Walk }
+import ./wording { labeling, letter, names }
+
+pub fn explain(layout: Layout, circle: CardSet) -> List<Text> {
+  // Cards are only ever cited if they really can't all be labeled consistently.
+  proved require is_contradiction(layout, circle)
+
+  together = if circle.size() == 2 { "both" } else { "all" }
+  var lines: List<Text> = ["Paradox! {names(circle)} can't {together} be labeled consistently.", ""]
+  for seat in circle.seats() { lines.push("  {quote(layout, seat)}") }
+  lines.push("")
+  tell(walk.through(layout, circle), layout, Known {}, "  ", edit lines)
+  lines + ["", "No labels can work until at least one of {names(circle)} shows its other side."]
+}
+
+fn quote(layout: Layout, seat: Seat) -> Text {
+  said = layout.upward(seat)
+  line = "{letter(seat)} claims: {wording.sentence(said, seat, layout.cards)}"
+  if said is :tally(_, _, color) {
+    "{line} ({names(subjects(layout, seat))} are {color.name}.)"
+  } else {
+    line
+  }
+}
+
+fn tell(steps: Walk, layout: Layout, known: Known, indent: Str, edit lines: List<Text>) {
+  match steps {
+    :clash(card) => lines.push("{indent}{clash(layout, card, known)}")
+    :deduce(card, after, rest) => {
+      lines.push("{indent}{deduction(layout, card, known, after)}")
+      tell(rest, layout, after, indent, edit lines)
+    }
+    :suppose(card, if_true, if_false) => {
+      lines.push("{indent}Suppose {letter(card)} is true.")
+      tell(if_true, layout, known.supposing(card, true), "{indent}  ", edit lines)
+      lines.push("{indent}Suppose instead that {letter(card)} is false.")
+      tell(if_false, layout, known.supposing(card, false), "{indent}  ", edit lines)
+    }
+  }
+}
+
+fn clash(layout: Layout, card: Seat, known: Known) -> Text {
+  label = known.trues.has(card)
+  "{judgment(layout, card, known, not label)}, yet {letter(card)} is {label}. Contradiction!"
+}
+
+fn deduction(layout: Layout, card: Seat, known: Known, after: Known) -> Text {
+  label = after.trues.has(card)
+  if not known.cards().has(card) {
+    return "{judgment(layout, card, known, label)}, so {letter(card)} is {label}."
+  }
+
+  learned = labeling(after.trues.without(known.trues), after.falses.without(known.falses))
+  others = subjects(layout, card).without(CardSet.of([card]))
+  lead = if grounds(others, known) is some(given) { "With {given}, that" } else { "That" }
+  "{letter(card)} is {label}, so its claim {outcome(label)}. {lead} makes {learned}."
+}
+
+// Says that what's known has settled the card's claim.
+fn judgment(layout: Layout, card: Seat, known: Known, truth: Bool) -> Text {
+  lead = if grounds(subjects(layout, card), known) is some(given) { "With {given}, " } else { "" }
+  "{lead}{letter(card)}'s claim {outcome(truth)}"
+}
+
+fn outcome(truth: Bool) -> Str {
+  if truth { "holds" } else { "fails" }
+}
+
+fn subjects(layout: Layout, card: Seat) -> CardSet { layout.upward(card).subjects(layout.cards) }
+
+// Returns the labels that are known in this group, if there are any.
+fn grounds(group: CardSet, known: Known) -> Text? {
+  if known.cards().within(group).is_empty() { return none }
+  labeling(known.trues.within(group), known.falses.within(group))
+}

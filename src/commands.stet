@@ -1,0 +1,85 @@
+// Reads what the player types.
+import ./cards { CardSet }
+import ./dealer { Level }
+
+pub type Command =
+  | turn(CardSet)
+  | label(CardSet, Bool?)
+  | label_all(List<Bool>)
+  | check
+  | show
+  | reset
+  | new(level: Level?, number: u32?)
+  | next
+  | help
+  | quit
+
+pub table Mistake | advice: Str {
+  unknown_command | "I don't know that command. Type help for the list."
+  extra_words     | "That command takes nothing after it."
+  bad_cards       | "Name the cards by their letters, as in: turn B, or: true A C"
+  bad_labels      | "Give T or F for each card in order, as in: label TFFT"
+  bad_deal        | "Give a level from 1 to 5 and perhaps a deal's number, as in: new 3 1234"
+}
+
+// Returns none for a blank line. Case doesn't matter, and a comma counts as a space.
+pub fn parse(line: Str) -> Command? {
+  tidy = line.lower_ascii().replace(",", " ")
+  words = tidy.words().list()
+  verb = try words.first()
+  rest = words[1..]
+  match verb {
+    "turn" | "flip" => :turn(parse_cards(rest))
+    "true" => :label(parse_cards(rest), true)
+    "false" => :label(parse_cards(rest), false)
+    "clear" => :label(parse_cards(rest), none)
+    "label" => :label_all(parse_labels(rest))
+    "new" => parse_new(rest)
+    else => {
+      command = bare_command(verb) else fail Mistake.unknown_command
+      if not rest.is_empty() { fail Mistake.extra_words }
+      command
+    }
+  }
+}
+
+table bare_command(verb: Str) -> Command? {
+  "check" or "why"        => :check
+  "show"                  => :show
+  "reset"                 => :reset
+  "next"                  => :next
+  "help" or "?"           => :help
+  "quit" or "exit" or "q" => :quit
+  else                    => none
+}
+
+// Letters may run together, so "ac" is "a c" and "a and c".
+fn parse_cards(words: [Str]) -> CardSet {
+  var chosen = CardSet {}
+  for byte in words.filter(word => word != "and").join("").bytes {
+    seat = cards.Seat.of(Int(byte) - 'a') else fail Mistake.bad_cards
+    chosen = chosen.including(seat)
+  }
+
+  if chosen.is_empty() { fail Mistake.bad_cards }
+  chosen
+}
+
+fn parse_labels(words: [Str]) -> List<Bool> {
+  marks = words.join("")
+  if marks.is_empty() or marks.bytes.any(mark => mark is not 't' | 'f') { fail Mistake.bad_labels }
+  marks.bytes.map(mark => mark == 't')
+}
+
+fn parse_new(words: [Str]) -> Command {
+  match words {
+    [] => :new(none, none)
+    [level] => :new(parse_level(level), none)
+    [level, number] =>
+      :new(parse_level(level), u32.of(parse_number(number)) else fail Mistake.bad_deal)
+    else => fail Mistake.bad_deal
+  }
+}
+
+fn parse_level(word: Str) -> Level { Level.of(parse_number(word)) else fail Mistake.bad_deal }
+fn parse_number(word: Str) -> Int { word.to_int() else fail Mistake.bad_deal }

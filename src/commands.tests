@@ -1,0 +1,28 @@
+test "cards can be named in several ways" {
+  line = each("true a c", "TRUE AC", " true  c, a ", "true A and C", "true a c a")
+  expect parse(line) == :label(CardSet.of([0, 2]), true)
+}
+
+expect parse(" \t") is none
+expect parse("turn h") == :turn(CardSet.of([7]))
+expect parse("false b") == :label(CardSet.of([1]), false)
+expect parse("clear b") == :label(CardSet.of([1]), none)
+expect parse("label Tf f t") == :label_all([true, false, false, true])
+expect parse("why") == :check
+expect parse("new") == :new(none, none)
+expect parse("new 5") == :new(5, none)
+expect parse("new 1 4294967295") == :new(1, 4_294_967_295)
+
+test "a mistake is named" {
+  expect parse("dance") fails :unknown_command
+  expect parse("check b") fails :extra_words
+  expect parse(each("turn", "turn i", "true 1", "false é", "clear ,")) fails :bad_cards
+  expect parse(each("label", "label tx", "label true")) fails :bad_labels
+  expect parse(
+    each("new 0", "new 6", "new x", "new 1 -1", "new 1 4294967296", "new 1 2 3")
+  ) fails :bad_deal
+}
+
+test "no line makes the parser panic" (rest: Text) {
+  _ = parse("{each("", "turn ", "label ", "new ", "new 1 ")}{rest}") catch _ { none }
+}

@@ -1,0 +1,64 @@
+import ./samples { ring_deal }
+
+fn ring_session() -> Session {
+  Session { id: DealId { level: 1, number: 0 }, game: Game.new(ring_deal()) }
+}
+
+fn Session.say(edit self, line: Str) -> Text {
+  command = commands.parse(line) else panic("the line is blank")
+  @respond(command, 77).join("\n")
+}
+
+test "each check says what stands in the way, until the win" {
+  var sitting = ring_session()
+  expect sitting.say("check").starts_with("Paradox! A, B and C can't all be labeled")
+  expect sitting.say("turn b").starts_with("Level 1, deal 0. Cards turned: 1 of 1.")
+  _ = sitting.say("true a")
+  expect sitting.say("check")
+    == "No paradox now! These faces can be labeled. Still to label: B, C and D."
+  _ = sitting.say("label tfff")
+  expect sitting.say("check") == """
+    No paradox now, but these labels don't work:
+      D is labeled false, but under your labels its claim is true.
+    """
+  _ = sitting.say("true d")
+  expect sitting.say("check") == """
+    The table agrees with itself. You win, with 4 checks!
+    Type next for level 2, or new for another like this.
+    """
+}
+
+test "a solved table stays as it is" {
+  var sitting = ring_session()
+  for line in ["turn b", "label tfft", "check"] { _ = sitting.say(line) }
+  solved = copy sitting
+  expect sitting.say(each("turn b", "false a", "label ffff", "reset", "check"))
+    .starts_with("This deal is solved.")
+  expect sitting == solved
+}
+
+test "a refused move says why" {
+  var sitting = ring_session()
+  expect sitting.say("turn a b") == "Only 1 card may be turned at a time."
+  expect sitting.say("true a e") == "The cards on the table are A, B, C and D."
+  expect sitting.say(each("label tft", "label tftftftft"))
+    == "Give one T or F for each of the 4 cards."
+  expect sitting == ring_session()
+  _ = sitting.say("turn a")
+  expect sitting.say("turn b")
+    == "Only 1 card may be turned at a time. Turned so far: A. Turn a card again to put it back."
+}
+
+test "reset puts the cards back and takes the labels off" {
+  var sitting = ring_session()
+  for line in ["turn b", "true a", "false c", "reset"] { _ = sitting.say(line) }
+  expect sitting == ring_session()
+}
+
+test "new keeps the level unless it's given, and next stops at the last" {
+  var sitting = ring_session()
+  expect sitting.say("next").starts_with("Level 2, deal 77.")
+  expect sitting.say("new").starts_with("Level 2, deal 77.")
+  expect sitting.say("new 5 3").starts_with("Level 5, deal 3.")
+  expect sitting.say("next").starts_with("Level 5, deal 77.")
+}

@@ -7,6 +7,7 @@ pub type Command =
   | label(CardSet, Bool?)
   | label_all(List<Bool>)
   | check
+  | hint
   | show
   | reset
   | new(level: Level?, number: u32?)
@@ -45,6 +46,7 @@ pub fn parse(line: Str) -> Command? {
 
 table bare_command(verb: Str) -> Command? {
   "check" or "why"        => :check
+  "hint"                  => :hint
   "show"                  => :show
   "reset"                 => :reset
   "next"                  => :next

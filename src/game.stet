@@ -100,3 +100,19 @@ pub fn Game.verdict(self) -> Verdict {
     :mislabeled(layout.disagreeing(@labels))
   }
 }
+
+pub type Hint = turn_back(Seat) | turn(Seat) | label(Seat, Bool) | check
+
+// Returns the next move toward the deal's repair. Wrong turns are undone first, to free their
+// turns.
+pub fn Game.hint(self) -> Hint {
+  repair = @deal.repair
+  if @turned.without(repair.turned).seats().first() is some(seat) { return :turn_back(seat) }
+  if repair.turned.without(@turned).seats().first() is some(seat) { return :turn(seat) }
+  for seat in 0..@deal.cards.size {
+    label = repair.labels.has(seat)
+    if @label_of(seat) != label { return :label(seat, label) }
+  }
+
+  :check
+}

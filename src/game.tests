@@ -1,3 +1,4 @@
+import ./dealer { DealId }
 import ./samples { ring_deal }
 
 fn set(seats: [Seat]) -> CardSet { CardSet.of(seats) }
@@ -37,4 +38,27 @@ test "a move that names a missing card changes nothing" {
   expect game.turn(set([4])) fails :not_on_table(_)
   expect game.label(set([0, 7]), true) fails :not_on_table(_)
   expect game == Game.new(ring_deal())
+}
+
+type Move = turn(Seat) | label(Seat, Bool?)
+
+test "following the hints wins, whatever was played before" (id: DealId, moves: List<Move>) {
+  set_time_limit(120s)
+  var game = Game.new(dealer.deal(id))
+  for move in moves {
+    match move {
+      :turn(seat) => game.turn(set([seat])) catch _ {}
+      :label(seat, label) => game.label(set([seat]), label) catch _ {}
+    }
+  }
+
+  for _ in 0..(2 * game.deal.turn_limit + game.deal.cards.size) {
+    match game.hint() {
+      :turn_back(seat) | :turn(seat) => game.turn(set([seat]))
+      :label(seat, label) => game.label(set([seat]), label)
+      :check => break
+    }
+  }
+
+  expect game.hint() == :check and game.verdict() == :won
 }

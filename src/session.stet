@@ -4,9 +4,15 @@ import ./commands { Command }
 import ./dealer { DealId, last_level }
 import ./game { Game, Refusal, is_won }
 import ./narration
-import ./wording { names }
+import ./wording { letter, names }
 
-pub type Session { id: DealId, game: Game, is_solved: Bool = false, checks: Int = 0 }
+pub type Session {
+  id: DealId,
+  game: Game,
+  is_solved: Bool = false,
+  checks: Int = 0,
+  hints: Int = 0,
+}
   // A deal only counts as solved while its table agrees with itself.
   claim if @is_solved { is_won(@game) }
 
@@ -25,6 +31,7 @@ const help = """
   label TFFT    label every card at once, starting from A
   clear A       take labels off
   check         win if the table agrees with itself, or else see why it doesn't
+  hint          give away one move
   show          show the table again
   reset         put the cards back as they were dealt
   new           deal again. "new 3" picks level 3 of 5, and "new 3 42" its deal 42
@@ -38,13 +45,16 @@ pub fn Session.new(id: DealId) -> Session { Session { id, game: Game.new(dealer.
 
 // Shows a fresh deal, and why it's a paradox.
 pub fn Session.opening(self) -> List<Text> {
-  @table_lines() + [""] + @verdict_lines() + ["", "Try: turn B, true A C, false D, check, or help."]
+  @table_lines()
+    + [""]
+    + @verdict_lines()
+    + ["", "Try: turn B, true A C, false D, check, hint, or help."]
 }
 
 // `fresh_number` is the deal to use if the command asks for a new one and doesn't say which.
 pub fn Session.respond(edit self, command: Command, fresh_number: u32) -> List<Text> {
   match command {
-    :turn(_) | :label(_, _) | :label_all(_) | :check | :reset if @is_solved => [
+    :turn(_) | :label(_, _) | :label_all(_) | :check | :hint | :reset if @is_solved => [
       "This deal is solved. {@what_next()}",
     ]
     :turn(chosen) => @play(game => game.turn(chosen))
@@ -52,6 +62,7 @@ pub fn Session.respond(edit self, command: Command, fresh_number: u32) -> List<T
     :label_all(labels) => @label_all(labels)
     :reset => @play(game => { game = Game.new(game.deal) })
     :check => @check()
+    :hint => [@hint()]
     :show => @table_lines()
     :new(level, number) =>
       @start(DealId { level: level else @id.level, number: number else fresh_number })
@@ -96,12 +107,25 @@ fn Session.check(edit self) -> List<Text> {
   @verdict_lines()
 }
 
+fn Session.hint(edit self) -> Text {
+  hint = @game.hint()
+  if hint is not :check { @hints += 1 }
+  match hint {
+    :turn_back(seat) => "Hint: turn {letter(seat)} back."
+    :turn(seat) => "Hint: turn {letter(seat)}."
+    :label(seat, label) => "Hint: label {letter(seat)} {label}."
+    :check => "There's nothing left to change. Type check."
+  }
+}
+
+fn Session.score(self) -> Text {
+  hints = if @hints == 0 { "no hints" } else { @hints.with_noun("hint", "hints") }
+  "{@checks.with_noun("check", "checks")} and {hints}"
+}
+
 fn Session.verdict_lines(self) -> List<Text> {
   match @game.verdict() {
-    :won => [
-      "The table agrees with itself. You win, with {@checks.with_noun("check", "checks")}!",
-      @what_next(),
-    ]
+    :won => ["The table agrees with itself. You win, with {@score()}!", @what_next()]
     :paradox(circle) => narration.explain(@game.layout(), circle)
     :unlabeled(missing) => [
       "No paradox now! These faces can be labeled. Still to label: {names(missing)}.",
@@ -113,7 +137,7 @@ fn Session.verdict_lines(self) -> List<Text> {
 
 fn Session.mismatch_line(self, seat: cards.Seat) -> Text {
   label = @game.labels.has(seat)
-  "  {wording.letter(seat)} is labeled {label}, but under your labels its claim is {not label}."
+  "  {letter(seat)} is labeled {label}, but under your labels its claim is {not label}."
 }
 
 fn Session.refusal_line(self, refusal: Refusal) -> Text {

@@ -23,7 +23,7 @@ test "each check says what stands in the way, until the win" {
     """
   _ = sitting.say("true d")
   expect sitting.say("check") == """
-    The table agrees with itself. You win, with 4 checks!
+    The table agrees with itself. You win, with 4 checks and no hints!
     Type next for level 2, or new for another like this.
     """
 }
@@ -32,7 +32,7 @@ test "a solved table stays as it is" {
   var sitting = ring_session()
   for line in ["turn b", "label tfft", "check"] { _ = sitting.say(line) }
   solved = copy sitting
-  expect sitting.say(each("turn b", "false a", "label ffff", "reset", "check"))
+  expect sitting.say(each("turn b", "false a", "label ffff", "reset", "check", "hint"))
     .starts_with("This deal is solved.")
   expect sitting == solved
 }
@@ -61,4 +61,17 @@ test "new keeps the level unless it's given, and next stops at the last" {
   expect sitting.say("new").starts_with("Level 2, deal 77.")
   expect sitting.say("new 5 3").starts_with("Level 5, deal 3.")
   expect sitting.say("next").starts_with("Level 5, deal 77.")
+}
+
+test "hints lead from a wrong turn to the win, and are counted" {
+  var sitting = ring_session()
+  _ = sitting.say("turn d")
+  expect sitting.say("hint") == "Hint: turn D back."
+  _ = sitting.say("turn d")
+  expect sitting.say("hint") == "Hint: turn B."
+  for line in ["turn b", "label tfff"] { _ = sitting.say(line) }
+  expect sitting.say("hint") == "Hint: label D true."
+  _ = sitting.say("true d")
+  expect sitting.say("hint") == "There's nothing left to change. Type check."
+  expect sitting.say("check").contains("You win, with 1 check and 3 hints!")
 }

@@ -6,6 +6,7 @@ import io
 import ./commands
 import ./dealer { DealId, Level }
 import ./session { Session }
+import ./wording
 
 // Turn over cards that make claims about one another, until the table is free of paradox.
 data Options {
@@ -19,12 +20,18 @@ Options is cli.Cli { level as "--level N", deal as "--deal N" }
 fn random_deal_number() -> u32 { u32(Random.below(100_000)) }
 
 // A blank line after each reply sets it apart from what the player types next.
-fn print_reply(lines: [Text]) { Console.print(lines.join("\n") + "\n") }
+fn print_reply(lines: [Text]) {
+  for line in lines {
+    for row in wording.fit_to_screen(line) { Console.print(row) }
+  }
+
+  Console.print("")
+}
 
 fn play(options: Options) {
   var sitting =
     Session.new(DealId { level: options.level, number: options.deal else random_deal_number() })
-  print_reply([session.introduction])
+  print_reply(session.introduction())
   print_reply(sitting.opening())
 
   var input = io.stdin()

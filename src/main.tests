@@ -38,3 +38,10 @@ test "a wrong option is refused" with scenarios {
     expect refused.exit_code == 2 and refused.stdout == ""
   })
 }
+
+test "no line is wider than 80 columns" with scenarios {
+  with_game(() => {
+    played = run_command("--level 5 --deal 2", input: "help\nturn a b\nwhy\nturn c d\n")
+    expect played.stdout.lines().all(line => line.size <= 80)
+  })
+}

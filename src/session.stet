@@ -16,7 +16,7 @@ pub type Session {
   // A deal only counts as solved while its table agrees with itself.
   claim if @is_solved { is_won(@game) }
 
-pub const introduction = """
+const welcome = """
   SEE OTHER SIDE
 
   The cards lie in a ring, and make claims about one another. Only the upward
@@ -40,6 +40,10 @@ const help = """
 
   A card that counts its own color counts itself too.
   """
+
+fn lines_of(text: Str) -> List<Text> { text.lines().map(line => copy line) }
+
+pub fn introduction() -> List<Text> { lines_of(welcome) }
 
 pub fn Session.new(id: DealId) -> Session { Session { id, game: Game.new(dealer.deal(id)) } }
 
@@ -67,7 +71,7 @@ pub fn Session.respond(edit self, command: Command, fresh_number: u32) -> List<T
     :new(level, number) =>
       @start(DealId { level: level else @id.level, number: number else fresh_number })
     :next => @start(DealId { level: min(@id.level + 1, last_level), number: fresh_number })
-    :help => help.lines().map(line => copy line)
+    :help => lines_of(help)
     :quit => ["Goodbye."]
   }
 }

@@ -1,4 +1,5 @@
 // Puts cards and tables into English.
+import unicode/wrapping
 import ./cards { Bound, CardSet, Cards, Seat, Sentence }
 import ./game { Game }
 
@@ -84,4 +85,20 @@ pub fn table_lines(game: Game) -> List<Text> {
   }
 
   lines
+}
+
+const screen_width = 80
+
+// Breaks a line that's too long for the screen. Its later rows are indented further than its first.
+pub fn fit_to_screen(line: Str) -> List<Text> {
+  if line.size <= screen_width { return [line] }
+  words = line.trim_start()
+  indent = " ".repeat(line.size - words.size)
+  width = screen_width - indent.size - 2
+  var rows = wrapping.at_spaces(words, F64(width), word => F64(word.size))
+  for index, edit row in rows {
+    row = if index == 0 { "{indent}{row}" } else { "{indent}  {row}" }
+  }
+
+  rows
 }

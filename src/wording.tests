@@ -40,3 +40,9 @@ test "the table shows labels, and a turned card's faces swap" {
                           other side: My neighbor A is true.
     """
 }
+
+test "only a long line is broken, and it keeps its indent" {
+  expect fit_to_screen("  A  red") == ["  A  red"]
+  expect fit_to_screen("    {"word ".repeat(15)}end.")
+    == ["    {"word ".repeat(14)}word", "      end."]
+}

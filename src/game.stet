@@ -14,7 +14,7 @@ pub type Game {
   // Only a card that has a label counts as true.
   claim @labels.without(@labeled).is_empty()
 
-pub type Refusal = not_on_table(CardSet) | too_many_turns
+pub type Refusal = not_on_table | too_many_turns
 
 pub type Verdict =
   | won
@@ -34,15 +34,14 @@ pub fn Game.label_of(self, seat: Seat) -> Bool? {
   if @labeled.has(seat) { @labels.has(seat) } else { none }
 }
 
-fn Game.strangers(self, chosen: CardSet) -> CardSet {
-  chosen.without(CardSet.first(@deal.cards.size))
+// Whether any of the chosen cards isn't in this deal.
+fn Game.is_off_table(self, chosen: CardSet) -> Bool {
+  not chosen.without(CardSet.first(@deal.cards.size)).is_empty()
 }
 
 // Turns the cards over all at once, so that turning one back pays for turning another.
 pub fn Game.turn(edit self, chosen: CardSet) {
-  claim fails
-    == (not @strangers(chosen).is_empty()
-      or (old @turned).toggling(chosen).size() > @deal.turn_limit)
+  claim fails == (@is_off_table(chosen) or (old @turned).toggling(chosen).size() > @deal.turn_limit)
   claim if fails { self == old self } else { self == Game { ..old self, turned: @turned } }
   claim if succeeds {
     every seat in 0..max_cards {
@@ -50,7 +49,7 @@ pub fn Game.turn(edit self, chosen: CardSet) {
     }
   }
 
-  if not @strangers(chosen).is_empty() { fail Refusal.not_on_table(@strangers(chosen)) }
+  if @is_off_table(chosen) { fail Refusal.not_on_table }
   turned = @turned.toggling(chosen)
   if turned.size() > @deal.turn_limit { fail Refusal.too_many_turns }
   @turned = turned
@@ -58,7 +57,7 @@ pub fn Game.turn(edit self, chosen: CardSet) {
 
 // Gives the cards this label, or takes their labels off if it's none.
 pub fn Game.label(edit self, chosen: CardSet, label: Bool?) {
-  claim fails == not @strangers(chosen).is_empty()
+  claim fails == @is_off_table(chosen)
   claim if fails { self == old self } else { @deal == old @deal and @turned == old @turned }
   claim if succeeds {
     every seat in 0..max_cards {
@@ -66,7 +65,7 @@ pub fn Game.label(edit self, chosen: CardSet, label: Bool?) {
     }
   }
 
-  if not @strangers(chosen).is_empty() { fail Refusal.not_on_table(@strangers(chosen)) }
+  if @is_off_table(chosen) { fail Refusal.not_on_table }
   @labeled = if label is none { @labeled.without(chosen) } else { @labeled.union(chosen) }
   @labels = if label == true { @labels.union(chosen) } else { @labels.without(chosen) }
 }

@@ -35,8 +35,8 @@ test "turning a card back gives back its turn" {
 
 test "a move that names a missing card changes nothing" {
   var game = Game.new(ring_deal())
-  expect game.turn(set([4])) fails :not_on_table(_)
-  expect game.label(set([0, 7]), true) fails :not_on_table(_)
+  expect game.turn(set([4])) fails :not_on_table
+  expect game.label(set([0, 7]), true) fails :not_on_table
   expect game == Game.new(ring_deal())
 }
 

@@ -34,7 +34,7 @@ const help = """
   hint          give away one move
   show          show the table again
   reset         put the cards back as they were dealt
-  new           deal again. "new 3" picks level 3 of 5, and "new 3 42" its deal 42
+  new           deal again: "new 3" is level 3 of 5, and "new 3 42" its deal 42
   next          deal at the next level
   quit          stop playing
 
@@ -146,7 +146,7 @@ fn Session.mismatch_line(self, seat: cards.Seat) -> Text {
 
 fn Session.refusal_line(self, refusal: Refusal) -> Text {
   match refusal {
-    :not_on_table(_) => "The cards on the table are {names(@game.layout().everyone())}."
+    :not_on_table => "The cards on the table are {names(@game.layout().everyone())}."
     :too_many_turns => {
       limit = "Only {@game.deal.turn_limit.with_noun("card", "cards")} may be turned at a time."
       if @game.turned.is_empty() {

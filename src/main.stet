@@ -10,7 +10,7 @@ import ./wording
 
 // Turn over cards that make claims about one another, until the table is free of paradox.
 data Options {
-  level: Level = 1,  // from 1 (four cards, one turn) to 5 (eight cards, three turns)
+  level: Level = 1,  // a higher level has more cards and more turns
   deal: u32?,        // play the deal with this number, and not a random one
 }
 

@@ -13,3 +13,17 @@ printf 'check\nturn a\ncheck\nquit\n' | "$PROGRAM" --deal 1 > out
 expect_text 'Paradox! A, B, C and D'
 expect_text 'No paradox now!'
 expect_text 'Goodbye.'
+
+# The README's example.
+printf 'turn a\nlabel ffft\ncheck\n' | "$PROGRAM" --deal 1 > out
+expect_text 'You win, with 1 check and no hints!'
+
+# The dealer searches at random, so see that it finishes for many deals, and at the largest number.
+for level in 1 2 3 4 5; do
+  for number in $(seq 0 38) 4294967295; do echo "new $level $number"; done
+done | "$PROGRAM" > out
+[ "$(grep -c '^Paradox! ' out)" = 201 ] || { echo "a deal didn't open in paradox"; exit 1; }
+
+# A line has no limit on its length.
+{ printf 'turn '; head -c 10000000 /dev/zero | tr '\0' a; echo; } | "$PROGRAM" > out
+expect_text 'Cards turned: 1 of 1.'

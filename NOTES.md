@@ -18,3 +18,14 @@
    cards are labeled, and no smaller group would do.
 6. Each step of the walk through a paradox follows from the steps before it.
 7. A sentence means what its words say.
+
+## Other rules
+- A sentence that counts a color's true cards counts the card that it's on, if that has the color.
+- A card keeps its color and its label when it's turned.
+- Cards that are named in one `turn` go over together, so turning one back pays for turning another.
+- A card with no label is neither true nor false, and stands in the way of a win.
+- A circle may argue about the label of a card that it doesn't cite, but never uses that card's sentence.
+- A deal opens with a circle of two to four cards.
+- Checks and hints are unlimited. The win says how many were used, and `reset` doesn't clear that.
+- A solved table can't be changed. `next` at level 5 deals level 5 again.
+- The end of the input ends the game, with exit code 0. Nothing is saved.

@@ -41,7 +41,6 @@ pub fn smallest_circle(layout: Layout) -> CardSet? {
   if can_agree(layout, smallest) { return none }
 
   for bits in 0..256 {
-    invariant is_contradiction(layout, smallest)
     invariant every group: CardSet {
       if group.bits < bits and is_contradiction(layout, group) { smallest.size() <= group.size() }
     }

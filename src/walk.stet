@@ -101,7 +101,6 @@ fn shortest(layout: Layout, circle: CardSet, known: Known, edit found: Map<Known
 
   var options = List<Walk>(), mentioned = CardSet {}
   for card in 0..layout.cards.size {
-    invariant every start, walk in found { is_sound(walk, layout, circle, start) }
     invariant every walk in options { is_sound(walk, layout, circle, known) }
 
     if not circle.has(card) { continue }

@@ -48,9 +48,9 @@ To win this one, type `turn A`, `label FFFT` and `check`, each on its own line.
   labeled consistently, however the rest are labeled, and no smaller group is a contradiction.
 - Each step of the walk follows from one cited card and the steps before it, and every branch ends
   in a contradiction.
-- No more cards are ever turned than the limit. A turn or a label changes just the cards that it
-  names, and it's refused only for a card that isn't on the table or for going over the limit. A
-  refused move changes nothing.
+- No more cards are ever turned than the limit. Until a deal is solved, a turn or a label changes
+  just the cards that it names, and it's refused only for a card that isn't on the table or for going
+  over the limit. A refused move changes nothing.
 
 ## What's checked on every deal
 Every deal starts in paradox, and can be repaired within its turn limit. The dealer searches at

@@ -51,6 +51,17 @@ pub fn CardSet.within(self, other: CardSet) -> CardSet { CardSet { bits: @bits &
 pub fn CardSet.without(self, other: CardSet) -> CardSet { CardSet { bits: @bits & ~other.bits } }
 pub fn CardSet.toggling(self, other: CardSet) -> CardSet { CardSet { bits: @bits ^ other.bits } }
 
+// The claims are stated in terms of sets, so this pins down what the bit operations mean.
+pub proof fn sets_behave_as_sets(a: CardSet, b: CardSet) {
+  claim a.size() == range_list(0, max_cards).count(seat => a.has(seat))
+  claim a.is_empty() == every seat in 0..max_cards { not a.has(seat) }
+  claim every seat in 0..max_cards {
+    a.within(b).has(seat) == (a.has(seat) and b.has(seat))
+      and a.without(b).has(seat) == (a.has(seat) and not b.has(seat))
+      and a.toggling(b).has(seat) == (a.has(seat) != b.has(seat))
+  }
+}
+
 pub fn CardSet.seats(self) -> List<Seat> {
   var seats = List<Seat>()
   for seat in 0..max_cards {

@@ -81,6 +81,12 @@ pub fn Game.verdict(self) -> Verdict {
   claim (result is :paradox(_)) == is_paradox(@layout())
   claim if result is :paradox(circle) { is_contradiction(@layout(), circle) }
 
+  claim if result is :paradox(circle) {
+    every group: CardSet {
+      if is_contradiction(@layout(), group) { circle.size() <= group.size() }
+    }
+  }
+
   // Nobody wins without turning a card.
   claim if @turned.is_empty() { result is :paradox(_) }
 

@@ -26,8 +26,9 @@ const max_opening_circle = 4
 const max_opening_walk = 12
 const rewrites_per_attempt = 600
 
-// Returns a deal that has exactly one solution, which takes every turn.
-pub fn deal(id: DealId) -> Deal {
+// Returns a deal that has exactly one solution, which takes every turn. It uses no clock or outside
+// randomness, so the id alone decides the cards.
+pub fn deal(id: DealId) -> Deal uses nothing {
   recipe = recipe_for(id.level)
   var rng = random.stream(id.number, id.level)
   loop {

@@ -51,3 +51,52 @@ test "a number always gives the same deal, and the next number another" {
   expect deal(id).cards == deal(id).cards
   expect deal(id).cards != deal(DealId { ..id, number: 8 }).cards
 }
+
+// Players pass deals on by number, so a change that fails this has renumbered them. The searches in
+// paradox.stet and walk.stet have a say in which cards are dealt. test/deals.sh pins many more.
+test "deal 42 of each level is what it has always been" {
+  expect deal(DealId { level: 1, number: 42 }).cards == [
+    Card { color: :red, front: :one(2, true), back: :one(3, false) },
+    Card { color: :red, front: :both(0, 3, false), back: :both(0, 2, false) },
+    Card { color: :blue, front: :one(0, false), back: :one(3, true) },
+    Card { color: :blue, front: :tally(:exactly, 1, :red), back: :one(0, false) },
+  ]
+
+  expect deal(DealId { level: 2, number: 42 }).cards == [
+    Card { color: :red, front: :both(2, 3, true), back: :either(2, 4, false) },
+    Card { color: :blue, front: :one(0, true), back: :one(3, false) },
+    Card { color: :red, front: :one(0, false), back: :same(3, 4) },
+    Card { color: :blue, front: :different(2, 4), back: :either(1, 2, false) },
+    Card { color: :red, front: :either(0, 3, true), back: :one(3, true) },
+  ]
+
+  expect deal(DealId { level: 3, number: 42 }).cards == [
+    Card { color: :red, front: :tally(:exactly, 1, :red), back: :one(2, false) },
+    Card { color: :blue, front: :one(2, true), back: :different(2, 3) },
+    Card { color: :red, front: :tally(:at_most, 1, :blue), back: :one(1, false) },
+    Card { color: :blue, front: :tally(:exactly, 1, :blue), back: :tally(:exactly, 1, :red) },
+    Card { color: :red, front: :tally(:at_most, 2, :blue), back: :one(5, false) },
+    Card { color: :blue, front: :one(4, true), back: :one(1, true) },
+  ]
+
+  expect deal(DealId { level: 4, number: 42 }).cards == [
+    Card { color: :red, front: :different(1, 6), back: :same(3, 4) },
+    Card { color: :red, front: :one(2, true), back: :tally(:at_most, 1, :blue) },
+    Card { color: :red, front: :one(1, false), back: :tally(:at_most, 1, :blue) },
+    Card { color: :blue, front: :one(4, true), back: :tally(:exactly, 2, :blue) },
+    Card { color: :blue, front: :one(3, false), back: :tally(:exactly, 3, :red) },
+    Card { color: :blue, front: :tally(:at_least, 2, :red), back: :different(0, 4) },
+    Card { color: :red, front: :one(5, false), back: :tally(:exactly, 1, :blue) },
+  ]
+
+  expect deal(DealId { level: 5, number: 42 }).cards == [
+    Card { color: :blue, front: :one(7, true), back: :one(1, false) },
+    Card { color: :blue, front: :one(4, false), back: :one(0, true) },
+    Card { color: :red, front: :both(1, 5, false), back: :both(1, 3, false) },
+    Card { color: :red, front: :both(0, 7, false), back: :one(6, false) },
+    Card { color: :blue, front: :one(7, true), back: :one(2, false) },
+    Card { color: :blue, front: :one(4, false), back: :one(4, true) },
+    Card { color: :red, front: :same(1, 5), back: :one(7, true) },
+    Card { color: :red, front: :one(0, false), back: :either(0, 4, false) },
+  ]
+}

@@ -12,6 +12,17 @@ test "a game opens with its table and its paradox, and ends with its input" with
   })
 }
 
+test "a random deal can be passed on by the level and number that it shows" with scenarios {
+  with_game(() => {
+    dealt = run_command("--level 2").stdout
+    (_, some(rest)) = dealt.cut_text("Level 2, deal ") else panic("there's no heading")
+    (number, _) = rest.cut('.')
+    expect run_command("--level 2 --deal {number}").stdout == dealt
+    expect run_command("", input: "turn a\ntrue b\nnew\nnew 2 {number}\n").stdout
+      .ends_with("Level 2, deal {rest}")
+  })
+}
+
 test "each line is answered before the next is typed" with scenarios {
   with_game(() => {
     game = start_command("")

@@ -29,6 +29,8 @@ pub type Cards = List<Card> where it.size <= max_cards
 pub data Layout { cards: Cards, turned: CardSet = CardSet {} }
 
 pub fn CardSet.of(seats: [Seat]) -> CardSet {
+  claim every seat: Seat { result.has(seat) == seats.has(seat) }
+
   var set = CardSet {}
   for seat in seats { set = set.including(seat) }
   set
@@ -57,8 +59,13 @@ pub proof fn sets_behave_as_sets(a: CardSet, b: CardSet) {
   claim a.is_empty() == every seat in 0..max_cards { not a.has(seat) }
   claim every seat in 0..max_cards {
     a.within(b).has(seat) == (a.has(seat) and b.has(seat))
+      and a.union(b).has(seat) == (a.has(seat) or b.has(seat))
       and a.without(b).has(seat) == (a.has(seat) and not b.has(seat))
       and a.toggling(b).has(seat) == (a.has(seat) != b.has(seat))
+  }
+
+  claim every added: Seat, seat: Seat {
+    a.including(added).has(seat) == (a.has(seat) or seat == added)
   }
 }
 
@@ -72,6 +79,10 @@ pub fn CardSet.seats(self) -> List<Seat> {
 }
 
 pub fn cards_of_color(cards: Cards, color: Color) -> CardSet {
+  claim every seat: Seat {
+    result.has(seat) == (seat < cards.size and cards[seat].color == color)
+  }
+
   var set = CardSet {}
   for seat, card in cards {
     if card.color == color { set = set.including(seat) }
@@ -82,6 +93,8 @@ pub fn cards_of_color(cards: Cards, color: Color) -> CardSet {
 
 // Returns the cards that the sentence speaks of.
 pub fn Sentence.subjects(self, cards: Cards) -> CardSet {
+  claim every seat: Seat { result.has(seat) == speaks_of(self, cards, seat) }
+
   match self {
     :one(card, _) => CardSet.of([card])
     :both(first, second, _) | :either(first, second, _) => CardSet.of([first, second])
@@ -182,6 +195,33 @@ pub spec fn holds(sentence: Sentence, cards: Cards, labels: Labels) -> Bool {
   }
 }
 
+pub spec fn speaks_of(sentence: Sentence, cards: Cards, seat: Seat) -> Bool {
+  match sentence {
+    :one(card, _) => seat == card
+    :both(first, second, _) | :either(first, second, _) => seat == first or seat == second
+    :same(first, second) | :different(first, second) => seat == first or seat == second
+    :tally(_, _, color) => seat < cards.size and cards[seat].color == color
+  }
+}
+
+// No face of any card speaks of an empty seat.
+pub spec fn is_self_contained(cards: Cards) -> Bool {
+  every card in cards {
+    every seat in cards.size..max_cards {
+      not speaks_of(card.front, cards, seat) and not speaks_of(card.back, cards, seat)
+    }
+  }
+}
+
+// A sentence's truth depends only on the cards that it speaks of.
+pub proof fn only_subjects_matter(sentence: Sentence, cards: Cards, a: Labels, b: Labels) {
+  require every seat in 0..max_cards {
+    if speaks_of(sentence, cards, seat) { a.has(seat) == b.has(seat) }
+  }
+
+  claim holds(sentence, cards, a) == holds(sentence, cards, b)
+}
+
 // A card's label equals the truth of its sentence under the labels. Only the upward face counts.
 pub spec fn is_right(layout: Layout, seat: Seat, labels: Labels) -> Bool {
   card = layout.cards.get(seat) else return true
@@ -198,4 +238,20 @@ pub spec fn are_right(layout: Layout, group: CardSet, labels: Labels) -> Bool {
 // The table agrees with itself.
 pub spec fn is_consistent(layout: Layout, labels: Labels) -> Bool {
   every seat in 0..layout.cards.size { is_right(layout, seat, labels) }
+}
+
+// The claims range over labels for all eight seats, though the player can only label the cards on
+// the table. For a deal's cards, that comes to the same thing.
+pub proof fn empty_seats_do_not_matter(layout: Layout, labels: Labels) {
+  require is_self_contained(layout.cards)
+  claim every seat in 0..layout.cards.size {
+    is_right(layout, seat, labels) == is_right(layout, seat, labels.within(layout.everyone()))
+  } by {
+    only_subjects_matter(
+      layout.upward(seat),
+      layout.cards,
+      labels,
+      labels.within(layout.everyone()),
+    )
+  }
 }

@@ -1,5 +1,5 @@
 // A puzzle that's fit to play. `Deal.of` is the only way to make one.
-import ./cards { CardSet, Cards, Labels, Layout, is_consistent }
+import ./cards { CardSet, Cards, Labels, Layout, is_consistent, is_self_contained }
 import ./paradox { is_paradox }
 
 // The cards to turn, and the labels that then work.
@@ -10,6 +10,8 @@ pub type Deal {
   pub readonly turn_limit: Size,
   pub readonly repair: Repair,
 }
+  // Its sentences speak only of cards on the table.
+  claim is_self_contained(@cards)
   // Every deal starts in paradox.
   claim is_paradox(Layout { cards: @cards })
   // Every deal can be repaired within its turn limit.
@@ -19,10 +21,26 @@ pub type Deal {
   claim @repair.turned.without(CardSet.first(@cards.size)).is_empty()
   claim @repair.labels.without(CardSet.first(@cards.size)).is_empty()
 
-// Returns none unless the cards start in paradox, and the repair works within the limit.
+// Returns none unless the cards speak only of one another and start in paradox, and the repair
+// works within the limit.
 pub fn Deal.of(cards: Cards, turn_limit: Size, repair: Repair) -> Deal? {
+  claim (result is not none)
+    == (is_self_contained(cards)
+      and is_paradox(Layout { cards })
+      and repair.turned.size() <= turn_limit
+      and is_consistent(Layout { cards, turned: repair.turned }, repair.labels)
+      and repair.turned.union(repair.labels).without(CardSet.first(cards.size)).is_empty())
+  claim if result is some(made) {
+    made.cards == cards and made.turn_limit == turn_limit and made.repair == repair
+  }
+
   repaired = Layout { cards, turned: repair.turned }
   everyone = repaired.everyone()
+  for card in cards {
+    subjects = card.front.subjects(cards).union(card.back.subjects(cards))
+    if not subjects.without(everyone).is_empty() { return none }
+  }
+
   if not repair.turned.without(everyone).is_empty() { return none }
   if not repair.labels.without(everyone).is_empty() { return none }
   if repair.turned.size() > turn_limit { return none }

@@ -1,4 +1,4 @@
-import ./cards { Seat }
+import ./cards { Seat, Sentence }
 import ./samples { layout_of, ring_cards, ring_deal }
 
 fn repair(turned: [Seat], trues: [Seat]) -> Repair {
@@ -17,6 +17,16 @@ test "a deal is refused if its repair is too long, is wrong or leaves the table"
   expect Deal.of(ring_cards(), 1, repair([1], [0])) is none
   expect Deal.of(ring_cards(), 2, repair([1, 5], [0, 3])) is none
   expect Deal.of(ring_cards(), 1, repair([1], [0, 3, 5])) is none
+}
+
+test "a deal is refused if either face of a card speaks of an empty seat" {
+  // D isn't in the ring's circle, and each of these is true under the repair, as D's front is. So
+  // nothing else is wrong with the deal.
+  stray: Sentence =
+    each(:one(4, false), :both(1, 4, false), :either(7, 0, true), :same(4, 1), :different(0, 7))
+  var cards = ring_cards()
+  if each(true, false) { cards[3].front = stray } else { cards[3].back = stray }
+  expect Deal.of(cards, 1, repair([1], [0, 3])) is none
 }
 
 test "a deal is refused if it starts out consistent" {

@@ -11,6 +11,8 @@ pub type Game {
 }
   // The player never has more cards turned than the limit.
   claim @turned.size() <= @deal.turn_limit
+  // Only cards on the table are turned or labeled.
+  claim @turned.union(@labeled).without(CardSet.first(@deal.cards.size)).is_empty()
   // Only a card that has a label counts as true.
   claim @labels.without(@labeled).is_empty()
 

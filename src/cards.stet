@@ -70,6 +70,8 @@ pub proof fn sets_behave_as_sets(a: CardSet, b: CardSet) {
 }
 
 pub fn CardSet.seats(self) -> List<Seat> {
+  claim every seat: Seat { result.has(seat) == @has(seat) }
+
   var seats = List<Seat>()
   for seat in 0..max_cards {
     if @has(seat) { seats.push(seat) }

@@ -1,7 +1,7 @@
 // One deal in play: the player's moves, and the judgment of the table.
 import ./cards { CardSet, Labels, Layout, Seat, is_consistent, is_right, max_cards }
 import ./deal { Deal }
-import ./paradox { is_contradiction, is_paradox }
+import ./paradox { is_contradiction, is_paradox, is_solvable }
 
 pub type Game {
   pub readonly deal: Deal,
@@ -82,6 +82,7 @@ pub fn Game.verdict(self) -> Verdict {
   claim (result is :won) == is_won(self)
   claim (result is :paradox(_)) == is_paradox(@layout())
   claim if result is :paradox(circle) { is_contradiction(@layout(), circle) }
+  claim if result is :paradox(circle) { not circle.is_empty() and not @is_off_table(circle) }
 
   claim if result is :paradox(circle) {
     every group: CardSet {
@@ -92,6 +93,21 @@ pub fn Game.verdict(self) -> Verdict {
   // Nobody wins without turning a card.
   claim if @turned.is_empty() { result is :paradox(_) }
 
+  // The player is only told that there's no paradox if some labels that they can give would work.
+  claim if result is not :paradox(_) { is_solvable(@layout()) }
+
+  // The cards that are still to label are listed, all of them and no others.
+  claim if result is :unlabeled(missing) {
+    not missing.is_empty() and every seat in 0..max_cards {
+      missing.has(seat) == (seat < @deal.cards.size and @label_of(seat) is none)
+    }
+  }
+
+  // No label is called wrong while one is missing, and then at least one is named.
+  claim if result is :mislabeled(blamed) {
+    not blamed.is_empty() and every seat in 0..@deal.cards.size { @label_of(seat) is not none }
+  }
+
   // A card is never blamed for a label that's right.
   claim if result is :mislabeled(blamed) {
     every seat in 0..max_cards { blamed.has(seat) == not is_right(@layout(), seat, @labels) }
@@ -99,6 +115,7 @@ pub fn Game.verdict(self) -> Verdict {
 
   layout = @layout()
   if paradox.smallest_circle(layout) is some(circle) { return :paradox(circle) }
+  proof paradox.can_be_labeled(layout)
   unlabeled = layout.everyone().without(@labeled)
   if not unlabeled.is_empty() { return :unlabeled(unlabeled) }
   if layout.all_agree(layout.everyone(), @labels) {

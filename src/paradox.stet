@@ -1,6 +1,6 @@
 // Finds labels that work, or the cards that rule them all out. A table has at most 256 labelings,
 // so these searches try every one.
-import ./cards { CardSet, Labels, Layout, are_right, is_consistent }
+import ./cards { CardSet, Labels, Layout, are_right, is_consistent, is_self_contained }
 
 // However the whole table is labeled, one of the cited cards has the wrong label.
 pub spec fn is_contradiction(layout: Layout, cited: CardSet) -> Bool {
@@ -9,6 +9,33 @@ pub spec fn is_contradiction(layout: Layout, cited: CardSet) -> Bool {
 
 pub spec fn is_paradox(layout: Layout) -> Bool {
   every labels: Labels { not is_consistent(layout, labels) }
+}
+
+spec fn is_solution(layout: Layout, labels: Labels) -> Bool {
+  labels.without(layout.everyone()).is_empty() and is_consistent(layout, labels)
+}
+
+pub spec fn is_solvable(layout: Layout) -> Bool {
+  any labels: Labels { is_solution(layout, labels) }
+}
+
+// A table that isn't a paradox has labels that work, and that the player can give.
+pub proof fn can_be_labeled(layout: Layout) {
+  require is_self_contained(layout.cards), not is_paradox(layout)
+  claim is_solvable(layout)
+
+  prove every labels: Labels {
+    if is_consistent(layout, labels) { is_solvable(layout) }
+  } by {
+    cards.empty_seats_do_not_matter(layout, labels)
+    prove is_solution(layout, labels.within(layout.everyone()))
+  }
+}
+
+// The player is told that no labels can work until a cited card shows its other side.
+pub proof fn a_cited_card_has_to_turn(layout: Layout, cited: CardSet, turned: CardSet) {
+  require is_contradiction(layout, cited), turned.within(cited) == layout.turned.within(cited)
+  claim is_paradox(Layout { ..layout, turned })
 }
 
 // Whether some labeling of the table is right for every card in the group.
@@ -32,6 +59,10 @@ pub fn smallest_circle(layout: Layout) -> CardSet? {
   claim (result is not none) == is_paradox(layout)
   claim if result is some(circle) { is_contradiction(layout, circle) }
   claim if result is some(circle) {
+    not circle.is_empty() and circle.without(layout.everyone()).is_empty()
+  }
+
+  claim if result is some(circle) {
     every group: CardSet {
       if is_contradiction(layout, group) { circle.size() <= group.size() }
     }
@@ -45,9 +76,24 @@ pub fn smallest_circle(layout: Layout) -> CardSet? {
       if group.bits < bits and is_contradiction(layout, group) { smallest.size() <= group.size() }
     }
 
+    invariant smallest.without(layout.everyone()).is_empty()
+
     group = CardSet { bits: u8(bits) }
-    if group.size() < smallest.size() and not can_agree(layout, group) { smallest = group }
+    if group.size() < smallest.size() and not can_agree(layout, group) {
+      // Without its empty seats, the group would be a smaller contradiction that was tried earlier.
+      proof empty_seats_add_nothing(layout, group)
+      smallest = group
+    }
   }
 
   smallest
+}
+
+proof fn empty_seats_add_nothing(layout: Layout, group: CardSet) {
+  require is_contradiction(layout, group)
+
+  spec seated = group.within(layout.everyone())
+  claim is_contradiction(layout, seated)
+  claim group.without(layout.everyone()).is_empty()
+    or (seated.bits < group.bits and seated.size() < group.size())
 }

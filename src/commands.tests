@@ -26,3 +26,23 @@ test "a mistake is named" {
 test "no line makes the parser panic" (rest: Text) {
   _ = parse("{each("", "turn ", "label ", "new ", "new 1 ")}{rest}") catch _ { none }
 }
+
+// The claims about a move begin once it's parsed, so this checks that it names the cards as typed.
+test "a move names just the cards whose letters were typed" (
+  earlier: List<cards.Seat>,
+  last: cards.Seat,
+) {
+  seats = earlier + [last]
+  typed = seats.map(seat => "ABCDEFGH"[seat..seat + 1]).join(each("", " ", ", ", " and "))
+  chosen = CardSet.of(seats)
+  expect parse("turn {typed}") == :turn(chosen) and parse("flip {typed}") == :turn(chosen)
+  expect parse("true {typed}") == :label(chosen, true)
+  expect parse("false {typed}") == :label(chosen, false)
+  expect parse("clear {typed}") == :label(chosen, none)
+}
+
+test "label keeps its marks in the order typed" (earlier: List<Bool>, last: Bool) {
+  labels = earlier + [last]
+  typed = labels.map(label => if label { "T" } else { "F" }).join(each("", " ", ","))
+  expect parse("label {typed}") == :label_all(labels)
+}

@@ -16,7 +16,7 @@ pub type Game {
   // Only a card that has a label counts as true.
   claim @labels.without(@labeled).is_empty()
 
-pub type Refusal = not_on_table | too_many_turns
+pub type Refusal = not_on_table | too_many_turns | wrong_label_count
 
 pub type Verdict =
   | won
@@ -70,6 +70,19 @@ pub fn Game.label(edit self, chosen: CardSet, label: Bool?) {
   if @is_off_table(chosen) { fail Refusal.not_on_table }
   @labeled = if label is none { @labeled.without(chosen) } else { @labeled.union(chosen) }
   @labels = if label == true { @labels.union(chosen) } else { @labels.without(chosen) }
+}
+
+// Labels every card at once, starting from A.
+pub fn Game.label_all(edit self, labels: [Bool]) {
+  claim fails == (labels.size != @deal.cards.size)
+  claim if fails { self == old self } else { @deal == old @deal and @turned == old @turned }
+  claim if succeeds {
+    every seat in 0..max_cards { @label_of(seat) == labels.get(seat) }
+  }
+
+  if labels.size != @deal.cards.size { fail Refusal.wrong_label_count }
+  @labeled = CardSet.first(labels.size)
+  @labels = CardSet.of(@labeled.seats().filter(seat => labels[seat]))
 }
 
 // Every card has a label, and each label equals the truth of its sentence under those labels.

@@ -1,5 +1,5 @@
 // A sitting at the table: it takes commands, and returns the lines to print.
-import ./cards { CardSet }
+import ./cards { CardSet, Seat, max_cards }
 import ./commands { Command }
 import ./dealer { DealId, last_level }
 import ./game { Game, Refusal, is_won }
@@ -45,7 +45,11 @@ fn lines_of(text: Str) -> List<Text> { text.lines().map(line => copy line) }
 
 pub fn introduction() -> List<Text> { lines_of(welcome) }
 
-pub fn Session.new(id: DealId) -> Session { Session { id, game: Game.new(dealer.deal(id)) } }
+pub fn Session.new(id: DealId) -> Session {
+  claim is_fresh(result, id) and result.game.deal == dealer.deal(id)
+
+  Session { id, game: Game.new(dealer.deal(id)) }
+}
 
 // Shows a fresh deal, and why it's a paradox.
 pub fn Session.opening(self) -> List<Text> {
@@ -57,13 +61,42 @@ pub fn Session.opening(self) -> List<Text> {
 
 // `fresh_number` is the deal to use if the command asks for a new one and doesn't say which.
 pub fn Session.respond(edit self, command: Command, fresh_number: u32) -> List<Text> {
+  // A move that's refused changes nothing, and any other does just what it says.
+  claim if is_move(command) and not is_allowed(old self, command) { self == old self }
+  claim if is_allowed(old self, command) {
+    self == Session { ..old self, game: @game } and is_after(old @game, command, @game)
+  }
+
+  // A check wins exactly when the table agrees with itself, and nothing else wins.
+  claim if command is :check { @is_solved == is_won(old @game) }
+  claim if @is_solved and not old @is_solved { command is :check }
+
+  // The reply is about the table as it now lies.
+  claim if is_allowed(old self, command) or command is :show { result == @table_lines() }
+  claim if command is :check and not old @is_solved { result == @verdict_lines() }
+
+  // Looking at the table, or asking about it, leaves it as it is.
+  claim if command is :check | :hint { @id == old @id and @game == old @game }
+  claim if command is :show | :help | :quit { self == old self }
+
+  // Only a new deal replaces a solved table.
+  claim if old @is_solved and command is not :new(_, _) | :next { self == old self }
+  claim if command is :new(level, number) {
+    is_fresh(self, DealId { level: level else old @id.level, number: number else fresh_number })
+  }
+
+  claim if command is :new(_, _) | :next { @game.deal == dealer.deal(@id) }
+  claim if command is :next {
+    is_fresh(self, DealId { level: min(old @id.level + 1, last_level), number: fresh_number })
+  }
+
   match command {
     :turn(_) | :label(_, _) | :label_all(_) | :check | :hint | :reset if @is_solved => [
       "This deal is solved. {@what_next()}",
     ]
     :turn(chosen) => @play(game => game.turn(chosen))
     :label(chosen, label) => @play(game => game.label(chosen, label))
-    :label_all(labels) => @label_all(labels)
+    :label_all(labels) => @play(game => game.label_all(labels))
     :reset => @play(game => { game = Game.new(game.deal) })
     :check => @check()
     :hint => [@hint()]
@@ -86,21 +119,6 @@ fn Session.play(edit self, move: fn(edit Game) fails Refusal) -> List<Text> {
 
   move(edit @game) catch refusal { return [@refusal_line(refusal)] }
   @table_lines()
-}
-
-fn Session.label_all(edit self, labels: [Bool]) -> List<Text> {
-  require not @is_solved
-
-  everyone = @game.layout().everyone()
-  if labels.size != everyone.size() {
-    return ["Give one T or F for each of the {everyone.size()} cards."]
-  }
-
-  trues = CardSet.of(everyone.seats().filter(seat => labels[seat]))
-  @play(game => {
-    game.label(everyone, false)
-    game.label(trues, true)
-  })
 }
 
 fn Session.check(edit self) -> List<Text> {
@@ -139,7 +157,7 @@ fn Session.verdict_lines(self) -> List<Text> {
   }
 }
 
-fn Session.mismatch_line(self, seat: cards.Seat) -> Text {
+fn Session.mismatch_line(self, seat: Seat) -> Text {
   label = @game.labels.has(seat)
   "  {letter(seat)} is labeled {label}, but under your labels its claim is {not label}."
 }
@@ -147,6 +165,7 @@ fn Session.mismatch_line(self, seat: cards.Seat) -> Text {
 fn Session.refusal_line(self, refusal: Refusal) -> Text {
   match refusal {
     :not_on_table => "The cards on the table are {names(@game.layout().everyone())}."
+    :wrong_label_count => "Give one T or F for each of the {@game.deal.cards.size} cards."
     :too_many_turns => {
       limit = "Only {@game.deal.turn_limit.with_noun("card", "cards")} may be turned at a time."
       if @game.turned.is_empty() {
@@ -169,4 +188,61 @@ fn Session.what_next(self) -> Text {
 fn Session.table_lines(self) -> List<Text> {
   heading = "Level {@id.level}, deal {@id.number}. Cards turned: {@game.turned.size()} of {@game.deal.turn_limit}."
   [heading, ""] + wording.table_lines(@game)
+}
+
+// The rest of this file says what the commands do, in the terms that the claims use.
+
+// The session is at this id, with nothing turned, labeled or counted.
+pub spec fn is_fresh(sitting: Session, id: DealId) -> Bool {
+  sitting.id == id
+    and not sitting.is_solved
+    and sitting.checks == 0
+    and sitting.hints == 0
+    and sitting.game.turned.is_empty()
+    and sitting.game.labeled.is_empty()
+}
+
+pub spec fn is_move(command: Command) -> Bool {
+  command is :turn(_) | :label(_, _) | :label_all(_) | :reset
+}
+
+pub spec fn is_allowed(sitting: Session, move: Command) -> Bool {
+  game = sitting.game
+  not sitting.is_solved and match move {
+    :turn(chosen) =>
+      are_on_table(game, chosen) and game.turned.toggling(chosen).size() <= game.deal.turn_limit
+    :label(chosen, _) => are_on_table(game, chosen)
+    :label_all(labels) => labels.size == game.deal.cards.size
+    :reset => true
+    else => false
+  }
+}
+
+spec fn are_on_table(game: Game, chosen: CardSet) -> Bool {
+  every seat in game.deal.cards.size..max_cards { not chosen.has(seat) }
+}
+
+// The cards are the same, and each lies and is labeled as the move leaves it.
+pub spec fn is_after(before: Game, move: Command, after: Game) -> Bool {
+  after.deal == before.deal and every seat in 0..max_cards {
+    after.turned.has(seat) == is_turned_after(before, move, seat)
+      and after.label_of(seat) == label_after(before, move, seat)
+  }
+}
+
+spec fn is_turned_after(game: Game, move: Command, seat: Seat) -> Bool {
+  match move {
+    :turn(chosen) if chosen.has(seat) => not game.turned.has(seat)
+    :reset => false
+    else => game.turned.has(seat)
+  }
+}
+
+spec fn label_after(game: Game, move: Command, seat: Seat) -> Bool? {
+  match move {
+    :label(chosen, label) if chosen.has(seat) => label
+    :label_all(labels) => labels.get(seat)
+    :reset => none
+    else => game.label_of(seat)
+  }
 }

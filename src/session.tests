@@ -75,3 +75,16 @@ test "hints lead from a wrong turn to the win, and are counted" {
   expect sitting.say("hint") == "There's nothing left to change. Type check."
   expect sitting.say("check").contains("You win, with 1 check and 3 hints!")
 }
+
+test "label replaces every label, and leaves the cards as they lie" {
+  var sitting = ring_session()
+  for line in ["turn b", "true a b", "false c", "label fttf"] { _ = sitting.say(line) }
+  expect List.filled_by(5, seat => sitting.game.label_of(seat)) == [false, true, true, false, none]
+  expect sitting.game.turned == CardSet.of([1])
+}
+
+test "reset keeps the counts of checks and hints" {
+  var sitting = ring_session()
+  for line in ["check", "hint", "reset", "turn b", "label tfft"] { _ = sitting.say(line) }
+  expect sitting.say("check").contains("You win, with 2 checks and 1 hint!")
+}

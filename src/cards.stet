@@ -69,8 +69,14 @@ pub proof fn sets_behave_as_sets(a: CardSet, b: CardSet) {
   }
 }
 
+pub proof fn same_cards_are_equal(a: CardSet, b: CardSet) {
+  require every seat in 0..max_cards { a.has(seat) == b.has(seat) }
+  claim a == b
+}
+
 pub fn CardSet.seats(self) -> List<Seat> {
   claim every seat: Seat { result.has(seat) == @has(seat) }
+  claim result.is_empty() == @is_empty()
 
   var seats = List<Seat>()
   for seat in 0..max_cards {

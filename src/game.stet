@@ -143,13 +143,42 @@ pub type Hint = turn_back(Seat) | turn(Seat) | label(Seat, Bool) | check
 // Returns the next move toward the deal's repair. Wrong turns are undone first, to free their
 // turns.
 pub fn Game.hint(self) -> Hint {
+  // A hint is never refused, and it sets a card as the repair has it.
+  claim if result is :turn_back(seat) { @turned.has(seat) and not @deal.repair.turned.has(seat) }
+  claim if result is :turn(seat) {
+    @deal.repair.turned.has(seat) and not @turned.has(seat) and @turned.size() < @deal.turn_limit
+  }
+
+  claim if result is :label(seat, label) {
+    seat < @deal.cards.size and label == @deal.repair.labels.has(seat) and @label_of(seat) != label
+  }
+
+  // The player is only told to check if that will win.
+  claim if result is :check { is_won(self) }
+
   repair = @deal.repair
   if @turned.without(repair.turned).seats().first() is some(seat) { return :turn_back(seat) }
+  prove @turned.without(repair.turned).is_empty()
+  prove @turned == repair.turned or @turned.size() < repair.turned.size()
   if repair.turned.without(@turned).seats().first() is some(seat) { return :turn(seat) }
+  prove @turned == repair.turned
   for seat in 0..@deal.cards.size {
     label = repair.labels.has(seat)
     if @label_of(seat) != label { return :label(seat, label) }
   }
 
+  proof repair_wins(self)
   :check
+}
+
+// A table that's turned and labeled as the repair has it is won.
+pub proof fn repair_wins(game: Game) {
+  spec repair = game.deal.repair
+
+  require game.turned == repair.turned
+  require every seat in 0..game.deal.cards.size { game.label_of(seat) == repair.labels.has(seat) }
+
+  claim is_won(game)
+
+  cards.same_cards_are_equal(game.labels, repair.labels)
 }

@@ -190,6 +190,24 @@ fn Session.table_lines(self) -> List<Text> {
   [heading, ""] + wording.table_lines(@game)
 }
 
+// There are no dead ends: whatever has been played, three commands win. This is here to be proved,
+// and the game doesn't call it.
+pub fn can_still_be_won(take sitting: Session) -> Bool {
+  claim result
+
+  if sitting.is_solved { return true }
+  repair = sitting.game.deal.repair
+  labels = List.filled_by(sitting.game.deal.cards.size, seat => repair.labels.has(seat))
+  _ = sitting.respond(:turn(sitting.game.turned.toggling(repair.turned)), 0)
+  prove not sitting.is_solved and sitting.game.deal.repair == repair
+  proof cards.same_cards_are_equal(sitting.game.turned, repair.turned)
+  _ = sitting.respond(:label_all(labels), 0)
+  proof cards.same_cards_are_equal(sitting.game.turned, repair.turned)
+  proof game.repair_wins(sitting.game)
+  _ = sitting.respond(:check, 0)
+  sitting.is_solved
+}
+
 // The rest of this file says what the commands do, in the terms that the claims use.
 
 // The session is at this id, with nothing turned, labeled or counted.

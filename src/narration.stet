@@ -1,18 +1,25 @@
 // Tells the walk through a paradox, a step to a line.
 import ./cards { CardSet, Layout, Seat }
 import ./paradox { is_contradiction }
-import ./walk { Known, Walk }
+import ./walk { Known, Walk, is_sound }
 import ./wording { labeling, letter, names }
 
 pub fn explain(layout: Layout, circle: CardSet) -> List<Text> {
   // Cards are only ever cited if they really can't all be labeled consistently.
   proved require is_contradiction(layout, circle)
+  proved require circle.without(layout.everyone()).is_empty()
+
+  // Every paradox can be told. The recursion is only as deep as the walk.
+  claim terminates
+  claim never panics except ["deep recursion"]
 
   together = if circle.size() == 2 { "both" } else { "all" }
   var lines: List<Text> = ["Paradox! {names(circle)} can't {together} be labeled consistently.", ""]
   for seat in circle.seats() { lines.push("  {quote(layout, seat)}") }
   lines.push("")
-  tell(walk.through(layout, circle), layout, Known {}, "  ", edit lines)
+  steps = walk.through(layout, circle)
+  proof stays_on_table(steps, layout, circle, Known {})
+  tell(steps, layout, Known {}, "  ", edit lines)
   lines + ["", "No labels can work until at least one of {names(circle)} shows its other side."]
 }
 
@@ -27,6 +34,9 @@ fn quote(layout: Layout, seat: Seat) -> Text {
 }
 
 fn tell(steps: Walk, layout: Layout, known: Known, indent: Str, edit lines: List<Text>) {
+  proved require is_on_table(steps, layout)
+  claim never panics except ["deep recursion"]
+
   match steps {
     :clash(card) => lines.push("{indent}{clash(layout, card, known)}")
     :deduce(card, after, rest) => {
@@ -75,4 +85,18 @@ fn subjects(layout: Layout, card: Seat) -> CardSet { layout.upward(card).subject
 fn grounds(group: CardSet, known: Known) -> Text? {
   if known.cards().within(group).is_empty() { return none }
   labeling(known.trues.within(group), known.falses.within(group))
+}
+
+// Each step uses the sentence of a card that's on the table.
+spec fn is_on_table(steps: Walk, layout: Layout) -> Bool {
+  match steps {
+    :clash(card) => card < layout.cards.size
+    :deduce(card, _, rest) => card < layout.cards.size and is_on_table(rest, layout)
+    :suppose(_, if_true, if_false) => is_on_table(if_true, layout) and is_on_table(if_false, layout)
+  }
+}
+
+proof fn stays_on_table(steps: Walk, layout: Layout, circle: CardSet, known: Known) {
+  require is_sound(steps, layout, circle, known), circle.without(layout.everyone()).is_empty()
+  claim is_on_table(steps, layout)
 }

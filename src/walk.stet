@@ -1,5 +1,8 @@
 // Builds the argument that shows why a circle of cards can't be labeled.
-import ./cards { CardSet, Labels, Layout, Seat, are_right, is_right, max_cards }
+part walk_proofs
+
+import ./cards { CardSet, Labels, Layout, Seat, are_right, is_right, max_cards, speaks_of }
+import ./paradox { is_contradiction }
 
 // The labels that an argument has supposed or deduced so far.
 pub data Known { trues: CardSet = CardSet {}, falses: CardSet = CardSet {} }
@@ -35,11 +38,30 @@ fn Known.shared_with(self, labels: Labels) -> Known {
 
 // The number of steps in the walk, counting each supposition as one.
 pub fn Walk.length(self) -> Int {
+  proved require step_count(self) <= max_steps(max_cards)
+  claim result == step_count(self)
+  claim never panics except ["deep recursion"]
+
   match self {
     :clash(_) => 1
     :deduce(_, _, rest) => 1 + rest.length()
     :suppose(_, if_true, if_false) => 2 + if_true.length() + if_false.length()
   }
+}
+
+pub spec fn step_count(walk: Walk) -> Int {
+  claim result >= 1
+
+  match walk {
+    :clash(_) => 1
+    :deduce(_, _, rest) => 1 + step_count(rest)
+    :suppose(_, if_true, if_false) => 2 + step_count(if_true) + step_count(if_false)
+  }
+}
+
+// The longest that a walk can be while this many cards are unknown, which is if it supposes each.
+pub spec fn max_steps(unknown: Int) -> Int {
+  if unknown <= 0 { 1 } else { 2 + 2 * max_steps(unknown - 1) }
 }
 
 // Each step uses one card of the circle and follows from what's known by then, and each branch ends
@@ -83,9 +105,15 @@ pub proof fn sound_walk_refutes(
   claim not are_right(layout, circle, labels)
 }
 
-// Returns a walk of the fewest steps. The circle has to be a contradiction.
+// Returns a walk of the fewest steps.
 pub fn through(layout: Layout, circle: CardSet) -> Walk {
+  proved require is_contradiction(layout, circle)
   claim is_sound(result, layout, circle, Known {})
+  claim step_count(result) <= max_steps(max_cards)
+
+  // Every contradiction gets its walk. Each level of the recursion settles at least one card.
+  claim terminates
+  claim never panics except ["deep recursion"]
 
   var found = Map<Known, Walk>()
   shortest(layout, circle, Known {}, edit found)
@@ -93,37 +121,54 @@ pub fn through(layout: Layout, circle: CardSet) -> Walk {
 
 // `found` keeps the answer for each state of knowledge, of which there are at most 3 to the 8th.
 fn shortest(layout: Layout, circle: CardSet, known: Known, edit found: Map<Known, Walk>) -> Walk {
-  proved require every start, walk in found { is_sound(walk, layout, circle, start) }
-  claim every start, walk in found { is_sound(walk, layout, circle, start) }
-  claim is_sound(result, layout, circle, known)
+  proved require is_contradiction(layout, circle) and is_coherent(known)
+  proved require every start, walk in found { is_answer(walk, layout, circle, start) }
+  claim every start, walk in found { is_answer(walk, layout, circle, start) }
+  claim is_answer(result, layout, circle, known)
+  claim never panics except ["deep recursion"]
+  decreases unknown_count(known)
 
   if found.get(known) is some(walk) { return walk }
 
   var options = List<Walk>(), mentioned = CardSet {}
   for card in 0..layout.cards.size {
-    invariant every walk in options { is_sound(walk, layout, circle, known) }
+    invariant every start, walk in found { is_answer(walk, layout, circle, start) }
+    invariant every walk in options { is_answer(walk, layout, circle, known) }
+
+    invariant every seat in 0..card {
+      if circle.has(seat) { is_passed_over(layout, seat, known, mentioned) }
+    }
 
     if not circle.has(card) { continue }
     mentioned = mentioned.union(layout.upward(card).subjects(layout.cards))
     if not is_easy_to_read(layout, card, known) { continue }
     after = consequences(layout, card, known) else return :clash(card)
     if after != known {
+      proof learning_shrinks(known, after)
       options.push(:deduce(card, after, shortest(layout, circle, after, edit found)))
     }
   }
 
   // A tie goes to the earlier option, so the circle's own cards come before those that they
   // mention.
-  for card in circle.seats() + mentioned.without(circle).seats() {
-    invariant every start, walk in found { is_sound(walk, layout, circle, start) }
-    invariant every walk in options { is_sound(walk, layout, circle, known) }
+  candidates = circle.seats() + mentioned.without(circle).seats()
+  proof something_is_unknown(layout, circle, known, mentioned, candidates)
+  for at, card in candidates {
+    invariant every start, walk in found { is_answer(walk, layout, circle, start) }
+    invariant every walk in options { is_answer(walk, layout, circle, known) }
+    invariant if options.is_empty() {
+      every done in candidates[..at] { known.cards().has(done) }
+    }
 
     if known.cards().has(card) { continue }
+    proof supposing_shrinks(known, card, true)
+    proof supposing_shrinks(known, card, false)
     if_true = shortest(layout, circle, known.supposing(card, true), edit found)
     if_false = shortest(layout, circle, known.supposing(card, false), edit found)
     options.push(:suppose(card, if_true, if_false))
   }
 
+  // The claim that this never panics rules out an empty list.
   best = options.min_by(walk => walk.length()) else panic("the circle isn't a contradiction")
   found[known] = best
   best
@@ -133,6 +178,7 @@ fn shortest(layout: Layout, circle: CardSet, known: Known, edit found: Map<Known
 // label. Anything subtler is left to a supposition, which spells it out.
 fn is_easy_to_read(layout: Layout, card: Seat, known: Known) -> Bool {
   require card < layout.cards.size
+  claim if known.cards().has(card) { result }
 
   if known.cards().has(card) { return true }
 
@@ -159,6 +205,11 @@ fn consequences(layout: Layout, card: Seat, known: Known) -> Known? {
     cannot_be_right(layout, card, known)
   }
 
+  // It loses nothing that was known, and doesn't miss a clash.
+  claim if result is some(after) {
+    is_coherent(after) and extends(after, known) and not cannot_be_right(layout, card, known)
+  }
+
   everyone = CardSet.first(max_cards)
   var common = Known { trues: everyone, falses: everyone }, is_possible = false
   for bits in 0..256 {
@@ -166,6 +217,11 @@ fn consequences(layout: Layout, card: Seat, known: Known) -> Known? {
       if labels.bits < bits and known.allows(labels) and is_right(layout, card, labels) {
         is_possible and common.allows(labels)
       }
+    }
+
+    invariant extends(common, known)
+    invariant if is_possible {
+      is_coherent(common) and not cannot_be_right(layout, card, known)
     }
 
     labels = Labels { bits: u8(bits) }

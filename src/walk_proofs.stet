@@ -1,0 +1,91 @@
+// Why the search for a walk ends, and always finds one.
+part of walk
+
+spec fn unknown_count(known: Known) -> Int { max_cards - known.cards().size() }
+
+// No card is known to be both true and false.
+spec fn is_coherent(known: Known) -> Bool { known.trues.within(known.falses).is_empty() }
+
+spec fn extends(after: Known, known: Known) -> Bool {
+  known.trues.without(after.trues).is_empty() and known.falses.without(after.falses).is_empty()
+}
+
+// The walk is sound, and short enough that counting its steps can't overflow.
+spec fn is_answer(walk: Walk, layout: Layout, circle: CardSet, known: Known) -> Bool {
+  is_sound(walk, layout, circle, known) and step_count(walk) <= max_steps(unknown_count(known))
+}
+
+// Each step leaves fewer cards unknown.
+proof fn learning_shrinks(known: Known, after: Known) {
+  require is_coherent(known), is_coherent(after), extends(after, known), after != known
+  claim 0 <= unknown_count(after) < unknown_count(known) <= max_cards
+  claim 2 + 2 * max_steps(unknown_count(after)) <= max_steps(unknown_count(known))
+}
+
+proof fn supposing_shrinks(known: Known, card: Seat, label: Bool) {
+  require is_coherent(known), not known.cards().has(card)
+
+  spec after = known.supposing(card, label)
+  claim is_coherent(after)
+  claim 0 <= unknown_count(after) < unknown_count(known) <= max_cards
+  claim 2 + 2 * max_steps(unknown_count(after)) <= max_steps(unknown_count(known))
+
+  learning_shrinks(known, after)
+}
+
+// The search noted what this card speaks of, and found no clash with its label.
+spec fn is_passed_over(layout: Layout, card: Seat, known: Known, mentioned: CardSet) -> Bool {
+  card < layout.cards.size
+    and (every seat in 0..max_cards {
+      if speaks_of(layout.upward(card), layout.cards, seat) { mentioned.has(seat) }
+    })
+    and if known.cards().has(card) { not cannot_be_right(layout, card, known) }
+}
+
+// If the circle and all that it speaks of were known, with no clash, those labels would work. So
+// there's always a card left to suppose.
+proof fn something_is_unknown(
+  layout: Layout,
+  circle: CardSet,
+  known: Known,
+  mentioned: CardSet,
+  candidates: [Seat],
+) {
+  require is_contradiction(layout, circle)
+  require every card in 0..layout.cards.size {
+    if circle.has(card) { is_passed_over(layout, card, known, mentioned) }
+  }
+
+  require every seat in 0..max_cards {
+    if circle.has(seat) or mentioned.has(seat) { candidates.has(seat) }
+  }
+
+  claim any card in candidates { not known.cards().has(card) }
+
+  if every card in candidates { known.cards().has(card) } {
+    prove every card in 0..layout.cards.size {
+      if circle.has(card) { is_right(layout, card, known.trues) }
+    } by {
+      settled_card_is_right(layout, card, known, mentioned)
+    }
+
+    prove are_right(layout, circle, known.trues)
+  }
+}
+
+proof fn settled_card_is_right(layout: Layout, card: Seat, known: Known, mentioned: CardSet) {
+  require is_passed_over(layout, card, known, mentioned), known.cards().has(card)
+  require every seat in 0..max_cards {
+    if mentioned.has(seat) { known.cards().has(seat) }
+  }
+
+  claim is_right(layout, card, known.trues)
+
+  prove every labels: Labels {
+    if known.allows(labels) {
+      is_right(layout, card, labels) == is_right(layout, card, known.trues)
+    }
+  } by {
+    cards.only_subjects_matter(layout.upward(card), layout.cards, labels, known.trues)
+  }
+}

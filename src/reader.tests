@@ -31,42 +31,82 @@ fn cards_in(text: Str) -> List<Int> {
   words_of(text).filter(word => word.size == 1).map(word => Int(word[0]) - 'A')
 }
 
+fn letter(card: Int) -> Text { "{Char(u8('A' + card))}" }
+
+fn listed(cards: [Int]) -> Text {
+  letters = cards.map(letter)
+  last = letters.size - 1
+  if last == 0 { letters[0] } else { "{letters[..last].join(", ")} and {letters[last]}" }
+}
+
+fn Screen.everyone(self) -> List<Int> { List.filled_by(@colors.size, card => card) }
+
 // The labelings of the whole table.
 fn Screen.labelings(self) -> List<Int> { List.filled_by(1 << @colors.size, labels => labels) }
 
-// Returns the truth of the sentence under each labeling.
-fn Screen.meaning(self, sentence: Str) -> List<Bool> {
-  words = words_of(sentence)
-  if sentence.contains(" card") {
-    at = words.find_where(word => word == "red" or word == "blue") else panic("no color")
-    number = 1 + (["one", "two", "three"].find(words[at - 1]) else panic("no number"))
-    counted = List.filled_by(@colors.size, card => card).filter(card => @colors[card] == words[at])
-    return @labelings().map(labels => {
-      count = counted.count(card => has(labels, card))
-      match words[at - 2] {
-        "Exactly" => count == number
-        "least" => count >= number
-        "most" => count <= number
-        else => panic("no bound")
-      }
-    })
+// Returns the card that a word names, which has to be on the table.
+fn Screen.card(self, word: Str) -> Int {
+  card = Int(word[0]) - 'A'
+  expect word.size == 1 and 0 <= card < @colors.size
+  card
+}
+
+fn Screen.cards_of_color(self, color: Str) -> List<Int> {
+  @everyone().filter(card => @colors[card] == color)
+}
+
+fn truth_of(word: Str) -> Bool {
+  expect word == "true" or word == "false"
+  word == "true"
+}
+
+// Returns the truth of the card's upward sentence under each labeling. Every word has to be
+// understood, and a card that's called a neighbor has to be one.
+fn Screen.meaning(self, speaker: Int) -> List<Bool> {
+  sentence = @upward[speaker]
+  named = cards_in(sentence)
+  neighbors = [(speaker + 1) % @colors.size, (speaker + @colors.size - 1) % @colors.size]
+  var words = words_of(sentence)
+  if words[0] == "My" {
+    expect words[1] == if named.size == 1 { "neighbor" } else { "neighbors" }
+    expect not named.is_empty() and named.all(card => neighbors.has(card))
+    words.remove_range(0, 2)
   }
 
-  named = cards_in(sentence)
-  wanted = words.last() == "true"
-  @labelings().map(labels => match words[words.size - 1] {
-    "label" => has(labels, named[0]) == has(labels, named[1])
-    "labels" => has(labels, named[0]) != has(labels, named[1])
-    _ if words[0] == "At" => named.any(card => has(labels, card) == wanted)
-    else => named.all(card => has(labels, card) == wanted)
+  expect not named.has(speaker) and Set.of(named).size == named.size
+  @labelings().map(labels => match words {
+    [a, "is", truth] => has(labels, @card(a)) == truth_of(truth)
+    [a, "and", b, "are", "both", truth] =>
+      [@card(a), @card(b)].all(card => has(labels, card) == truth_of(truth))
+    ["At", "least", "one", "of", a, "and", b, "is", truth] =>
+      [@card(a), @card(b)].any(card => has(labels, card) == truth_of(truth))
+    [a, "and", b, "have", "the", "same", "label"] => has(labels, @card(a)) == has(labels, @card(b))
+    [a, "and", b, "have", "different", "labels"] => has(labels, @card(a)) != has(labels, @card(b))
+    ["Exactly", ..] => @excess(words[1..], labels) == 0
+    ["At", "least", ..] => @excess(words[2..], labels) >= 0
+    ["At", "most", ..] => @excess(words[2..], labels) <= 0
+    else => panic("can't read '{sentence}'")
   })
+}
+
+// Takes words such as "two red cards are true", and returns how many more than that are true.
+fn Screen.excess(self, words: [Text], labels: Int) -> Int {
+  (number, color) = match words {
+    ["one", color, "card", "is", "true"] => (1, color)
+    ["two", color, "cards", "are", "true"] => (2, color)
+    ["three", color, "cards", "are", "true"] => (3, color)
+    else => panic("can't read '{words}'")
+  }
+
+  expect @colors.has(color)
+  @cards_of_color(color).count(card => has(labels, card)) - number
 }
 
 // Returns the labelings under which each card of the group has the right label.
 fn Screen.working(self, group: [Int]) -> List<Int> {
   var left = @labelings()
   for card in group {
-    truth = @meaning(@upward[card])
+    truth = @meaning(card)
     left.retain(labels => truth[labels] == has(labels, card))
   }
 
@@ -120,7 +160,7 @@ fn Screen.follow(self, edit steps: Deque<Text>, cited: [Int], take left: List<In
     is_last = line.ends_with("Contradiction!")
     (reason, label) = around(line, if is_last { ", yet " } else { ", so " })
     card = cards_in(reason).last() else panic("no card")
-    truth = @meaning(@upward[card])
+    truth = @meaning(card)
     expect cited.has(card) and cards_in(label) == [card] and fitting(left, reason) == left
     expect fitting(@labelings(), reason).all(labels => truth[labels] == claim_holds)
     expect label.contains("true") == (claim_holds != is_last)
@@ -133,11 +173,21 @@ fn Screen.follow(self, edit steps: Deque<Text>, cited: [Int], take left: List<In
   }
 }
 
+// A quote repeats the card's sentence, and a tally's also lists every card of its color.
+fn Screen.quote(self, card: Int) -> Text {
+  quoted = "  {letter(card)} claims: {@upward[card]}"
+  color = words_of(@upward[card]).first_where(word => @colors.has(word)) else return quoted
+  "{quoted} ({listed(@cards_of_color(color))} are {color}.)"
+}
+
 fn Screen.check_paradox(self, reply: [Text]) {
-  expect reply[0].starts_with("Paradox!")
   cited = cards_in(reply[0])
+  together = if cited.size == 2 { "both" } else { "all" }
+  expect reply[0] == "Paradox! {listed(cited)} can't {together} be labeled consistently."
+  expect reply.last()
+    == "No labels can work until at least one of {listed(cited)} shows its other side."
   expect @working(cited).is_empty()
-  for index, card in cited { expect reply[2 + index].contains(" claims: {@upward[card]}") }
+  for index, card in cited { expect reply[2 + index] == @quote(card) }
 
   var steps = Deque<Text>()
   for line in reply[3 + cited.size..reply.size - 2] { steps.push_back(line.trim()) }
@@ -153,13 +203,13 @@ fn type_in(edit sitting: Session, line: Str) -> List<Text> {
 fn explore(id: DealId) -> Int {
   dealt = Session.new(id)
   opening = read_screen(dealt.opening())
-  everyone = List.filled_by(opening.colors.size, card => card)
+  everyone = opening.everyone()
   expect opening.working(everyone).is_empty()
 
   var wins = 0
   for choice in 0..(1 << everyone.size) {
     var sitting = copy dealt
-    letters = everyone.filter(card => has(choice, card)).map(card => "{Char(u8('A' + card))}")
+    letters = everyone.filter(card => has(choice, card)).map(letter)
     shown = type_in(edit sitting, if choice == 0 { "show" } else { "turn {letters.join(" ")}" })
     if shown[0].starts_with("Only") { continue }
     screen = read_screen(shown)

@@ -161,7 +161,6 @@ pub fn Game.hint(self) -> Hint {
   prove @turned.without(repair.turned).is_empty()
   prove @turned == repair.turned or @turned.size() < repair.turned.size()
   if repair.turned.without(@turned).seats().first() is some(seat) { return :turn(seat) }
-  prove @turned == repair.turned
   for seat in 0..@deal.cards.size {
     label = repair.labels.has(seat)
     if @label_of(seat) != label { return :label(seat, label) }

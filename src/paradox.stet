@@ -76,8 +76,6 @@ pub fn smallest_circle(layout: Layout) -> CardSet? {
       if group.bits < bits and is_contradiction(layout, group) { smallest.size() <= group.size() }
     }
 
-    invariant smallest.without(layout.everyone()).is_empty()
-
     group = CardSet { bits: u8(bits) }
     if group.size() < smallest.size() and not can_agree(layout, group) {
       // Without its empty seats, the group would be a smaller contradiction that was tried earlier.

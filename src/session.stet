@@ -65,6 +65,9 @@ pub fn Session.respond(edit self, command: Command, fresh_number: u32) -> List<T
   claim if is_move(command) and not is_allowed(old self, command) { self == old self }
   claim if is_allowed(old self, command) {
     self == Session { ..old self, game: @game } and is_after(old @game, command, @game)
+  } by {
+    // Taking the commands one at a time keeps this proof quick.
+    cases command
   }
 
   // A check wins exactly when the table agrees with itself, and nothing else wins.

@@ -132,9 +132,7 @@ fn shortest(layout: Layout, circle: CardSet, known: Known, edit found: Map<Known
 
   var options = List<Walk>(), mentioned = CardSet {}
   for card in 0..layout.cards.size {
-    invariant every start, walk in found { is_answer(walk, layout, circle, start) }
-    invariant every walk in options { is_answer(walk, layout, circle, known) }
-
+    // This is why the loop below finds a card to suppose.
     invariant every seat in 0..card {
       if circle.has(seat) { is_passed_over(layout, seat, known, mentioned) }
     }
@@ -154,7 +152,6 @@ fn shortest(layout: Layout, circle: CardSet, known: Known, edit found: Map<Known
   candidates = circle.seats() + mentioned.without(circle).seats()
   proof something_is_unknown(layout, circle, known, mentioned, candidates)
   for at, card in candidates {
-    invariant every start, walk in found { is_answer(walk, layout, circle, start) }
     invariant every walk in options { is_answer(walk, layout, circle, known) }
     invariant if options.is_empty() {
       every done in candidates[..at] { known.cards().has(done) }

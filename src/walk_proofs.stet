@@ -68,8 +68,6 @@ proof fn something_is_unknown(
     } by {
       settled_card_is_right(layout, card, known, mentioned)
     }
-
-    prove are_right(layout, circle, known.trues)
   }
 }
 

@@ -30,6 +30,12 @@ test "every paradox that the player can reach has two to five cards" (id: DealId
   }
 }
 
+test "a deal opens with a circle of two to four cards" (id: DealId) {
+  set_time_limit(120s)
+  circle = paradox.smallest_circle(Layout { cards: deal(id).cards }) else panic("no paradox")
+  expect 2 <= circle.size() <= 4
+}
+
 test "a card's faces differ, and speak only of cards on the table" (id: DealId) {
   set_time_limit(120s)
   made = deal(id)

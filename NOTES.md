@@ -16,8 +16,10 @@
 4. I can never have more cards turned than the limit, and a move that's refused changes nothing.
 5. The cards cited as a contradiction really can't all be labeled consistently, however the other
    cards are labeled, and no smaller group would do.
-6. Each step of the walk through a paradox follows from the steps before it.
-7. A sentence means what its words say.
+6. Every paradox gets its walk, and each step of it follows from the steps before it.
+7. A sentence means what its words say, and speaks only of cards on the table.
+8. A move changes only the cards that it names, and no play leads to a dead end.
+9. A level and a number always give the same deal, in later versions too, so I can pass one on.
 
 ## Other rules
 - A sentence that counts a color's true cards counts the card that it's on, if that has the color.

@@ -42,24 +42,45 @@ To win this one, type `turn A`, `label FFFT` and `check`, each on its own line.
 | `help`, `quit` | list the commands, or stop |
 
 ## What's proved
-- A check finds a win exactly when every card has a label, and each label equals the truth of the
-  card's upward sentence under those labels.
-- A check finds a paradox exactly when no labeling works. The cards that it cites can't all be
-  labeled consistently, however the rest are labeled, and no smaller group is a contradiction.
-- Each step of the walk follows from one cited card and the steps before it, and every branch ends
-  in a contradiction.
-- No more cards are ever turned than the limit. Until a deal is solved, a turn or a label changes
-  just the cards that it names, and it's refused only for a card that isn't on the table or for going
-  over the limit. A refused move changes nothing.
+The proofs start from a command that has been read, and stop before its reply is put into words.
+They say nothing of a call that crashes or never ends, except where that's stated.
+
+- A check wins exactly when every card has a label, and each label equals the truth of the card's
+  upward sentence under those labels. No other command wins.
+- A check finds a paradox exactly when no labeling works. The cards that it cites are on the table,
+  they can't all be labeled consistently however the rest are labeled, and no smaller group is a
+  contradiction. The paradox stays until one of them is turned over.
+- If a check finds neither, some labeling of the cards on the table would work. It lists exactly the
+  cards that have no label, or if all have one, exactly those whose labels are wrong.
+- Every paradox gets its walk: finding and telling it always ends, and can't crash except by running
+  out of memory or stack. Each step supposes a label, or follows from one cited card and the steps
+  before it, and every branch ends in a contradiction.
+- No more cards are ever turned than the limit. `turn`, `true`, `false` and `clear` change just the
+  cards that they name, `label` sets every label and turns nothing, and `reset` puts every card back
+  with no label.
+- A move is refused just when the deal is solved, it names a card that isn't on the table, it goes
+  over the limit, or `label` has the wrong number of marks. A refused move changes nothing.
+- `check`, `hint`, `show` and `help` leave the cards and labels alone. Only `new` and `next` change
+  a solved table. They start afresh with the dealer's cards for that level and number.
+- There are no dead ends. Whatever has been played, one `turn`, one `label` and a `check` can win.
+- A hint is a move that's allowed, and that sets one card as the deal's solution has it. It only
+  says to check if that would win.
 
 ## What's checked on every deal
-Every deal starts in paradox, and can be repaired within its turn limit. The dealer searches at
-random, and checks both before it deals. It's proved that no deal gets past that check without them.
+Every deal starts in paradox, can be repaired within its turn limit, and speaks only of cards on the
+table. The dealer searches at random, and checks all three before it deals. It's proved that no deal
+gets past that check without them, and that the check turns down no cards that have them, given a
+repair that works.
 
 ## What's only tested
-- Reading commands, and all of the English. A test reads only the printed words, tries every allowed
-  layout of some deals, follows each walk line by line, and compares its verdicts with the game's.
-- The dealer finishes, which takes about a tenth of a second at level 5.
-- A deal has exactly one solution, which takes every turn, and no paradox that you can reach in it
-  cites more than five cards.
-- Following the hints wins.
+- Reading commands, all of the English, and printing it. A test plays 20 deals through the real
+  `main`, knowing only the rows that it prints. It tries every layout, and every labeling of those
+  that aren't paradoxes. It has to understand each word of a sentence, "neighbor" included, and it
+  checks each quote, each line of each walk, and each list of cards.
+- A level and a number give the same deal from one version to the next. Deal 42 of each level is
+  written out in src/dealer.tests, and test/deals.sh has checksums for the tables of 1,000 deals.
+- The dealer finishes without a crash, which takes about a tenth of a second at level 5.
+- A deal has exactly one solution, which takes every turn. It opens with a circle of two to four
+  cards, and no paradox that you can reach in it cites more than five.
+- Following the hints to the end wins, and a win counts the checks and hints that were used.
+- A walk is as short as it can be. That has only a few examples.

@@ -88,3 +88,23 @@ test "reset keeps the counts of checks and hints" {
   for line in ["check", "hint", "reset", "turn b", "label tfft"] { _ = sitting.say(line) }
   expect sitting.say("check").contains("You win, with 2 checks and 1 hint!")
 }
+
+// Returns what a hint tells the player to type.
+fn command_in(hint: Str) -> Text {
+  (_, some(command)) = hint.cut_last(':') else panic("'{hint}' gives no command")
+  command.trim().trim_suffix(".")
+}
+
+test "a hint to turn a card back can be typed in" {
+  var sitting = ring_session()
+  _ = sitting.say("turn d")
+  _ = sitting.say(command_in(sitting.say("hint")))
+  expect sitting.game.turned.is_empty()
+}
+
+test "a hint to label a card can be typed in" {
+  var sitting = ring_session()
+  _ = sitting.say("turn b")
+  _ = sitting.say(command_in(sitting.say("hint")))
+  expect sitting.game.label_of(0) == true
+}

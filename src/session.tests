@@ -108,3 +108,24 @@ test "a hint to label a card can be typed in" {
   _ = sitting.say(command_in(sitting.say("hint")))
   expect sitting.game.label_of(0) == true
 }
+
+test "typing what the hints say wins, with one hint for each thing that's wrong" (
+  id: DealId,
+  turns: List<Seat>,
+  labels: List<(Seat, Bool)>,
+) {
+  set_time_limit(120s)
+  var sitting = Session.new(id)
+  for seat in turns { _ = sitting.say("turn {letter(seat)}") }
+  for (seat, label) in labels { _ = sitting.say("{label} {letter(seat)}") }
+
+  repair = sitting.game.deal.repair
+  seats = sitting.game.layout().everyone().seats()
+  wrong_faces = seats.count(seat => sitting.game.turned.has(seat) != repair.turned.has(seat))
+  wrong_labels = seats.count(seat => sitting.game.label_of(seat) != repair.labels.has(seat))
+  wrong = wrong_faces + wrong_labels
+  for _ in 0..wrong { _ = sitting.say(command_in(sitting.say("hint"))) }
+
+  expect sitting.say("hint") == "There's nothing left to change. Type check."
+  expect sitting.say("check").contains("You win") and sitting.hints == wrong
+}

@@ -36,7 +36,7 @@ To win this one, type `turn A`, `label FFFT` and `check`, each on its own line.
 | `true A C`, `false B`, `clear A` | label cards, or take their labels off |
 | `label TFFT` | label every card at once, starting from A |
 | `check` or `why` | win, or see the paradox or the labels that are wrong |
-| `hint` | be told one move |
+| `hint` | be told one move, and what to type for it |
 | `show`, `reset` | see the table again, or put it back as it was dealt |
 | `new`, `new 3`, `new 3 42`, `next` | deal again, at a chosen level, by number, or a level higher |
 | `help`, `quit` | list the commands, or stop |
@@ -82,5 +82,6 @@ repair that works.
 - The dealer finishes without a crash, which takes about a tenth of a second at level 5.
 - A deal has exactly one solution, which takes every turn. It opens with a circle of two to four
   cards, and no paradox that you can reach in it cites more than five.
-- Following the hints to the end wins, and a win counts the checks and hints that were used.
+- Typing what the hints say wins, whatever was played before, and a win counts the checks and hints
+  that were used.
 - A walk is as short as it can be. That has only a few examples.

@@ -136,9 +136,9 @@ fn Session.hint(edit self) -> Text {
   hint = @game.hint()
   if hint is not :check { @hints += 1 }
   match hint {
-    :turn_back(seat) => "Hint: turn {letter(seat)} back."
-    :turn(seat) => "Hint: turn {letter(seat)}."
-    :label(seat, label) => "Hint: label {letter(seat)} {label}."
+    :turn_back(seat) => "Hint: {letter(seat)} has to go back. Type: turn {letter(seat)}"
+    :turn(seat) => "Hint: {letter(seat)} has to be turned. Type: turn {letter(seat)}"
+    :label(seat, label) => "Hint: {letter(seat)} is {label}. Type: {label} {letter(seat)}"
     :check => "There's nothing left to change. Type check."
   }
 }

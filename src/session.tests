@@ -66,14 +66,16 @@ test "new keeps the level unless it's given, and next stops at the last" {
 test "hints lead from a wrong turn to the win, and are counted" {
   var sitting = ring_session()
   _ = sitting.say("turn d")
-  expect sitting.say("hint") == "Hint: turn D back."
+  expect sitting.say("hint") == "Hint: D has to go back. Type: turn D"
   _ = sitting.say("turn d")
-  expect sitting.say("hint") == "Hint: turn B."
-  for line in ["turn b", "label tfff"] { _ = sitting.say(line) }
-  expect sitting.say("hint") == "Hint: label D true."
+  expect sitting.say("hint") == "Hint: B has to be turned. Type: turn B"
+  for line in ["turn b", "label tftf"] { _ = sitting.say(line) }
+  expect sitting.say("hint") == "Hint: C is false. Type: false C"
+  _ = sitting.say("false c")
+  expect sitting.say("hint") == "Hint: D is true. Type: true D"
   _ = sitting.say("true d")
   expect sitting.say("hint") == "There's nothing left to change. Type check."
-  expect sitting.say("check").contains("You win, with 1 check and 3 hints!")
+  expect sitting.say("check").contains("You win, with 1 check and 4 hints!")
 }
 
 test "label replaces every label, and leaves the cards as they lie" {
@@ -91,8 +93,8 @@ test "reset keeps the counts of checks and hints" {
 
 // Returns what a hint tells the player to type.
 fn command_in(hint: Str) -> Text {
-  (_, some(command)) = hint.cut_last(':') else panic("'{hint}' gives no command")
-  command.trim().trim_suffix(".")
+  (_, some(command)) = hint.cut_text("Type: ") else panic("'{hint}' gives no command")
+  command
 }
 
 test "a hint to turn a card back can be typed in" {

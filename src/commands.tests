@@ -8,10 +8,19 @@ expect parse("turn h") == :turn(CardSet.of([7]))
 expect parse("false b") == :label(CardSet.of([1]), false)
 expect parse("clear b") == :label(CardSet.of([1]), none)
 expect parse("label Tf f t") == :label_all([true, false, false, true])
-expect parse("why") == :check
 expect parse("new") == :new(none, none)
 expect parse("new 5") == :new(5, none)
 expect parse("new 1 4294967295") == :new(1, 4_294_967_295)
+
+test "each word gives its own command" {
+  expect parse(each("check", "why")) == :check
+  expect parse("hint") == :hint
+  expect parse("show") == :show
+  expect parse("reset") == :reset
+  expect parse("next") == :next
+  expect parse(each("help", "?")) == :help
+  expect parse(each("quit", "exit", "q")) == :quit
+}
 
 test "a mistake is named" {
   expect parse("dance") fails :unknown_command

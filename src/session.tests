@@ -131,3 +131,9 @@ test "typing what the hints say wins, with one hint for each thing that's wrong"
   expect sitting.say("hint") == "There's nothing left to change. Type check."
   expect sitting.say("check").contains("You win") and sitting.hints == wrong
 }
+
+test "each example in the help can be typed in" {
+  for line in ring_session().say("help").lines() {
+    if line.cut_text("  ") is (example, some(_)) { expect commands.parse(example) is not none }
+  }
+}

@@ -30,7 +30,12 @@ pub fn Game.new(take deal: Deal) -> Game {
   Game { deal }
 }
 
-pub fn Game.layout(self) -> Layout { Layout { cards: @deal.cards, turned: @turned } }
+pub fn Game.layout(self) -> Layout {
+  // The claims on wins and paradoxes are about this layout, so it has to be the table as it lies.
+  claim result.cards == @deal.cards and result.turned == @turned
+
+  Layout { cards: @deal.cards, turned: @turned }
+}
 
 pub fn Game.label_of(self, seat: Seat) -> Bool? {
   if @labeled.has(seat) { @labels.has(seat) } else { none }

@@ -53,8 +53,10 @@ They say nothing of a call that crashes or never ends, except where that's state
 - If a check finds neither, some labeling of the cards on the table would work. It lists exactly the
   cards that have no label, or if all have one, exactly those whose labels are wrong.
 - Every paradox gets its walk: finding and telling it always ends, and can't crash except by running
-  out of memory or stack. Each step supposes a label, or follows from one cited card and the steps
-  before it, and every branch ends in a contradiction.
+  out of memory or stack. Each step supposes a label that isn't yet known, or learns something new
+  from one cited card and the steps before it: either from that card's label, or its label alone
+  from a sentence that's already settled. Every branch ends at a cited card whose label is known
+  and can't be right.
 - No more cards are ever turned than the limit. `turn`, `true`, `false` and `clear` change just the
   cards that they name, `label` sets every label and turns nothing, and `reset` puts every card back
   with no label.

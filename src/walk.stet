@@ -1,7 +1,7 @@
 // Builds the argument that shows why a circle of cards can't be labeled.
 part walk_proofs
 
-import ./cards { CardSet, Labels, Layout, Seat, are_right, is_right, max_cards, speaks_of }
+import ./cards { CardSet, Labels, Layout, Seat, are_right, holds, is_right, max_cards, speaks_of }
 import ./paradox { is_contradiction }
 
 // The labels that an argument has supposed or deduced so far.
@@ -65,19 +65,18 @@ pub spec fn max_steps(unknown: Int) -> Int {
 }
 
 // Each step uses one card of the circle and follows from what's known by then, and each branch ends
-// in a card that can't be right.
+// in a card whose label is known, and can't be right.
 pub spec fn is_sound(walk: Walk, layout: Layout, circle: CardSet, known: Known) -> Bool {
   match walk {
-    :clash(card) => circle.has(card) and cannot_be_right(layout, card, known)
+    :clash(card) =>
+      circle.has(card) and known.cards().has(card) and cannot_be_right(layout, card, known)
     :deduce(card, after, rest) => circle.has(card)
       and follows(layout, card, known, after)
+      and is_one_thought(layout, card, known, after)
       and is_sound(rest, layout, circle, after)
-    :suppose(card, if_true, if_false) => is_sound(
-      if_true,
-      layout,
-      circle,
-      known.supposing(card, true),
-    ) and is_sound(if_false, layout, circle, known.supposing(card, false))
+    :suppose(card, if_true, if_false) => not known.cards().has(card)
+      and is_sound(if_true, layout, circle, known.supposing(card, true))
+      and is_sound(if_false, layout, circle, known.supposing(card, false))
   }
 }
 
@@ -90,6 +89,24 @@ spec fn cannot_be_right(layout: Layout, card: Seat, known: Known) -> Bool {
 spec fn follows(layout: Layout, card: Seat, known: Known, after: Known) -> Bool {
   every labels: Labels {
     if known.allows(labels) and is_right(layout, card, labels) { after.allows(labels) }
+  }
+}
+
+// A step learns something, in one of the two ways that can be told: from the card's known label, or
+// from a sentence whose truth is settled, which gives the card its label and nothing else.
+spec fn is_one_thought(layout: Layout, card: Seat, known: Known, after: Known) -> Bool {
+  is_coherent(after)
+    and extends(after, known)
+    and after != known
+    and (known.cards().has(card)
+      or (is_settled(layout, card, known, after.trues.has(card))
+        and after == known.supposing(card, after.trues.has(card))))
+}
+
+// What's known is enough to give the card's sentence this truth.
+spec fn is_settled(layout: Layout, card: Seat, known: Known, truth: Bool) -> Bool {
+  card < layout.cards.size and every labels: Labels {
+    if known.allows(labels) { holds(layout.upward(card), layout.cards, labels) == truth }
   }
 }
 
@@ -140,8 +157,10 @@ fn shortest(layout: Layout, circle: CardSet, known: Known, edit found: Map<Known
     if not circle.has(card) { continue }
     mentioned = mentioned.union(layout.upward(card).subjects(layout.cards))
     if not is_easy_to_read(layout, card, known) { continue }
+    proof settled_card_cannot_clash(layout, card, known)
     after = consequences(layout, card, known) else return :clash(card)
     if after != known {
+      proof easy_step_is_one_thought(layout, card, known, after)
       proof learning_shrinks(known, after)
       options.push(:deduce(card, after, shortest(layout, circle, after, edit found)))
     }
@@ -176,11 +195,18 @@ fn shortest(layout: Layout, circle: CardSet, known: Known, edit found: Map<Known
 fn is_easy_to_read(layout: Layout, card: Seat, known: Known) -> Bool {
   require card < layout.cards.size
   claim if known.cards().has(card) { result }
+  claim if result { is_easy(layout, card, known) }
 
   if known.cards().has(card) { return true }
 
   var can_be_true = false, can_be_false = false
   for bits in 0..256 {
+    invariant every labels: Labels {
+      if labels.bits < bits and known.allows(labels) {
+        if holds(layout.upward(card), layout.cards, labels) { can_be_true } else { can_be_false }
+      }
+    }
+
     labels = Labels { bits: u8(bits) }
     if not known.allows(labels) { continue }
     if layout.upward(card).is_true(layout.cards, labels) {

@@ -33,6 +33,60 @@ proof fn supposing_shrinks(known: Known, card: Seat, label: Bool) {
   learning_shrinks(known, after)
 }
 
+spec fn is_easy(layout: Layout, card: Seat, known: Known) -> Bool {
+  known.cards().has(card)
+    or is_settled(layout, card, known, true)
+    or is_settled(layout, card, known, false)
+}
+
+// The labeling that has every unknown card true. `known.trues` is the one that has them all false.
+spec fn most_true(known: Known) -> Labels { CardSet { bits: ~known.falses.bits } }
+
+proof fn extremes_are_allowed(known: Known, card: Seat, label: Bool) {
+  require is_coherent(known), not known.cards().has(card)
+
+  spec labeled = known.supposing(card, label)
+  claim known.allows(labeled.trues) and labeled.trues.has(card) == label
+  claim known.allows(most_true(labeled)) and most_true(labeled).has(card) == label
+}
+
+proof fn only_one_card_is_learned(known: Known, card: Seat, label: Bool, after: Known) {
+  spec labeled = known.supposing(card, label)
+
+  require is_coherent(known), not known.cards().has(card), extends(after, known), after != known
+  require after.allows(labeled.trues), after.allows(most_true(labeled))
+
+  claim after == labeled
+}
+
+// A card with no label yet can always take the one that its settled sentence gives it.
+proof fn settled_card_cannot_clash(layout: Layout, card: Seat, known: Known) {
+  require is_coherent(known), is_easy(layout, card, known)
+  claim known.cards().has(card) or not cannot_be_right(layout, card, known)
+
+  if not known.cards().has(card) {
+    spec label = is_settled(layout, card, known, true)
+    extremes_are_allowed(known, card, label)
+    prove is_right(layout, card, known.supposing(card, label).trues)
+  }
+}
+
+// Such a card is right with every other unknown card false, and with every one true. So the step
+// can't learn about any of them.
+proof fn easy_step_is_one_thought(layout: Layout, card: Seat, known: Known, after: Known) {
+  require is_coherent(known), is_easy(layout, card, known), follows(layout, card, known, after)
+  require is_coherent(after), extends(after, known), after != known
+  claim is_one_thought(layout, card, known, after)
+
+  if not known.cards().has(card) {
+    spec label = is_settled(layout, card, known, true)
+    spec labeled = known.supposing(card, label)
+    extremes_are_allowed(known, card, label)
+    prove is_right(layout, card, labeled.trues) and is_right(layout, card, most_true(labeled))
+    only_one_card_is_learned(known, card, label, after)
+  }
+}
+
 // The search noted what this card speaks of, and found no clash with its label.
 spec fn is_passed_over(layout: Layout, card: Seat, known: Known, mentioned: CardSet) -> Bool {
   card < layout.cards.size

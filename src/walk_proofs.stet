@@ -67,7 +67,6 @@ proof fn settled_card_cannot_clash(layout: Layout, card: Seat, known: Known) {
   if not known.cards().has(card) {
     spec label = is_settled(layout, card, known, true)
     extremes_are_allowed(known, card, label)
-    prove is_right(layout, card, known.supposing(card, label).trues)
   }
 }
 
@@ -80,9 +79,7 @@ proof fn easy_step_is_one_thought(layout: Layout, card: Seat, known: Known, afte
 
   if not known.cards().has(card) {
     spec label = is_settled(layout, card, known, true)
-    spec labeled = known.supposing(card, label)
     extremes_are_allowed(known, card, label)
-    prove is_right(layout, card, labeled.trues) and is_right(layout, card, most_true(labeled))
     only_one_card_is_learned(known, card, label, after)
   }
 }

@@ -81,9 +81,9 @@ repair that works.
   checks each quote, each line of each walk, and each list of cards.
 - A level and a number give the same deal from one version to the next. Deal 42 of each level is
   written out in src/dealer.tests, and test/deals.sh has checksums for the tables of 1,000 deals.
-- The dealer finishes without a crash, which takes about a tenth of a second at level 5.
+- The dealer finishes without a crash, which usually takes under a tenth of a second at level 5.
 - A deal has exactly one solution, which takes every turn. It opens with a circle of two to four
   cards, and no paradox that you can reach in it cites more than five.
 - Typing what the hints say wins, whatever was played before, and a win counts the checks and hints
   that were used.
-- A walk is as short as it can be. That has only a few examples.
+- A walk is as short as the kinds of step that it uses allow. That has only a few examples.

@@ -1,17 +1,7 @@
 # Notes
 
 ## Open questions about the spec
-- **Does turning a card back use up a turn?** Here it gives the turn back: the limit is on how many
-  cards lie turned at once. So no deal can be played into a dead end, but a player can find the
-  right cards by trying each choice and checking.
-- **May the player read a card's other side before turning it?** Here yes, since otherwise the
-  choice of card would be a guess. The hidden face still counts for nothing.
-- **When is a paradox explained?** Here at the start of each deal, and whenever the player asks for
-  a check. It isn't announced after every turn, which would solve the puzzle for the player.
-- **How small is "a small circle"?** Here it's the smallest that there is: up to four cards when a
-  deal opens, and up to five after a turn. That's the whole table in about a quarter of level 1's
-  openings. Only the opening walk has a limit, of 12 steps, and a later one can pass 40. Tighter
-  limits would change which deal each number gives, against rule 9.
+None.
 
 ## Rules that must always hold
 1. I win only when every card has a label, and each label equals the truth of the card's upward
@@ -23,8 +13,14 @@
    cards are labeled, and no smaller group would do.
 6. Every paradox gets its walk, and each step of it follows from the steps before it.
 7. A sentence means what its words say, and speaks only of cards on the table.
-8. A move changes only the cards that it names, and no play leads to a dead end.
+8. A move changes only the cards that it names, which for `keep` are those that the supposition
+   labeled. No play leads to a dead end.
 9. A level and a number always give the same deal, in later versions too, so I can pass one on.
+10. A supposition or a hint's reason never rules out a labeling that works and fits what was supposed.
+11. After "Every card agrees", `keep` and `check` win.
+12. While any listed circle is standing, the table is a paradox.
+13. Every hint about a label gives its reason, so only one labeling works on the faces that the hints
+    lead to.
 
 ## Other rules
 - A sentence that counts a color's true cards counts the card that it's on, if that has the color.
@@ -36,9 +32,27 @@
   counts once.
 - A card with no label is neither true nor false, and stands in the way of a win.
 - A circle may argue about the label of a card that it doesn't cite, but never uses that card's sentence.
-- A deal opens with a circle of two to four cards.
-- Checks and hints are unlimited. The win says how many were used, and `reset` doesn't clear that.
-- A solved table can't be changed. `next` at level 5 deals level 5 again.
+- A paradox is explained at the deal and on `check`, and isn't announced after a turn.
+- A deal opens with a circle of two to four cards, and a walk of at most 12 steps. A later circle has
+  up to five cards, and its walk has no limit.
+- `suppose` takes groups of cards, each followed by `true` or `false`, and skips "is", "are" and
+  "and". Anything else is a mistake in typing, as is a card with both labels or a letter after H.
+  That's reported before a solved deal or a card that's off the table.
+- A supposition ends at the first card, by letter, whose known label can't be right. Otherwise the
+  first card that teaches something takes one step, and it looks again from A. A known label gives
+  all that it forces, and a settled sentence gives its card's label. It supposes nothing further.
+- `keep` can be repeated. There's nothing to keep before a deal's first supposition, after one that
+  ended in contradiction, or after an accepted `turn` or `reset`, even if the faces end up the same.
+  A refused command leaves the supposition as it was.
+- `circles` lists the opening's and the checks' circles, oldest first, and the same cards with the
+  same faces once. Only cited cards are named as turned. `reset` keeps the list, and a new deal
+  starts it afresh. It doesn't count as a check.
+- A hint's reason is a shortest walk from the other label, with ties as in other walks. It may use
+  any upward face, and the labels of all the earlier cards, which it lists even if it needs none.
+- Checks, suppositions and hints are unlimited. The win says how many were used, and `reset` doesn't
+  clear that. A supposition counts unless it was refused, and with none they aren't mentioned.
+- A solved table can't be changed, and refuses `suppose` and `keep`, though `circles` still works.
+- `next` at level 5 deals level 5 again.
 - The end of the input ends the game, with exit code 0. Nothing is saved.
 - A wrong option or input that can't be read gives exit code 2. If output can't be written, as on a
   full disk, play goes on, and the game says so when it ends, with exit code 101.

@@ -1,11 +1,13 @@
 // Reads what the player types.
 import ./cards { CardSet }
 import ./dealer { Level }
+import ./walk { Known }
 
 pub type Command =
   | turn(CardSet)
   | label(CardSet, Bool?)
   | label_all(List<Bool>)
+  | suppose(Known)
   | check
   | hint
   | show
@@ -20,6 +22,7 @@ pub table Mistake | advice: Str {
   extra_words     | "That command takes nothing after it."
   bad_cards       | "Name the cards by their letters, as in: turn B, or: true A C"
   bad_labels      | "Give T or F for each card in order, as in: label TFFT"
+  bad_supposition | "Give cards and then one label for them, as in: suppose A true C false"
   bad_deal        | "Give a level from 1 to 5 and perhaps a deal's number, as in: new 3 1234"
 }
 
@@ -35,6 +38,7 @@ pub fn parse(line: Str) -> Command? {
     "false" => :label(parse_cards(rest), false)
     "clear" => :label(parse_cards(rest), none)
     "label" => :label_all(parse_labels(rest))
+    "suppose" => :suppose(parse_supposition(rest))
     "new" => parse_new(rest)
     else => {
       command = bare_command(verb) else fail Mistake.unknown_command
@@ -71,6 +75,26 @@ fn parse_labels(words: [Str]) -> List<Bool> {
   marks = words.join("")
   if marks.is_empty() or marks.bytes.any(mark => mark is not 't' | 'f') { fail Mistake.bad_labels }
   marks.bytes.map(mark => mark == 't')
+}
+
+// Reads groups such as "a c true" and "b is false".
+fn parse_supposition(words: [Str]) -> Known {
+  var given = Known {}, group = List<Str>()
+  for word in words {
+    match word {
+      "is" | "are" | "and" => {}
+      "true" | "false" => {
+        chosen = parse_cards(group) catch _ { fail Mistake.bad_supposition }
+        for seat in chosen.seats() { given = given.supposing(seat, word == "true") }
+        group.clear()
+      }
+      else => group.push(word)
+    }
+  }
+
+  if given.cards().is_empty() or not group.is_empty() { fail Mistake.bad_supposition }
+  if not given.trues.within(given.falses).is_empty() { fail Mistake.bad_supposition }
+  given
 }
 
 fn parse_new(words: [Str]) -> Command {

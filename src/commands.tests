@@ -33,7 +33,11 @@ test "a mistake is named" {
 }
 
 test "no line makes the parser panic" (rest: Text) {
-  _ = parse("{each("", "turn ", "label ", "new ", "new 1 ")}{rest}") catch _ { none }
+  _ = parse(
+    "{each("", "turn ", "label ", "suppose ", "suppose a true ", "new ", "new 1 ")}{rest}"
+  ) catch _ {
+    none
+  }
 }
 
 // The claims about a move begin once it's parsed, so this checks that it names the cards as typed.
@@ -55,3 +59,24 @@ test "label keeps its marks in the order typed" (earlier: List<Bool>, last: Bool
   typed = labels.map(label => if label { "T" } else { "F" }).join(each("", " ", ","))
   expect parse("label {typed}") == :label_all(labels)
 }
+
+test "a supposition can be written in several ways" {
+  line = each(
+    "suppose A C true B false",
+    "SUPPOSE b FALSE ca TRUE",
+    "suppose a and c are true, and b is false",
+    "suppose a true b false c true a true and",
+  )
+  expect parse(line) == :suppose(Known { trues: CardSet.of([0, 2]), falses: CardSet.of([1]) })
+}
+
+test "a supposition is groups of cards, with one label for each card" {
+  unfinished = ["", "is and are", "a", "true", "true a", "a true c", "a true false", "is true"]
+  misspelled = ["a t", "atrue", "a is not true", "i true", "1 true", "é true"]
+  conflicting = ["a true a false", "ab false bc true", "h true h false"]
+  for rests in [unfinished[..], misspelled[..], conflicting[..]] {
+    for rest in rests { expect parse("suppose {rest}") fails :bad_supposition }
+  }
+}
+
+expect parse("true a is") fails :bad_cards

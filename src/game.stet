@@ -2,6 +2,8 @@
 import ./cards { CardSet, Labels, Layout, Seat, is_consistent, is_right, max_cards }
 import ./deal { Deal }
 import ./paradox { is_contradiction, is_paradox, is_solvable }
+import ./supposition { Supposition }
+import ./walk { Known }
 
 pub type Game {
   pub readonly deal: Deal,
@@ -88,6 +90,14 @@ pub fn Game.label_all(edit self, labels: [Bool]) {
   if labels.size != @deal.cards.size { fail Refusal.wrong_label_count }
   @labeled = CardSet.first(labels.size)
   @labels = CardSet.of(@labeled.seats().filter(seat => labels[seat]))
+}
+
+// Follows these labels through the upward faces. The table's own labels play no part.
+pub fn Game.suppose(self, given: Known) -> Supposition {
+  claim fails == @is_off_table(given.cards())
+
+  if @is_off_table(given.cards()) { fail Refusal.not_on_table }
+  supposition.follow(@layout(), given)
 }
 
 // Every card has a label, and each label equals the truth of its sentence under those labels.

@@ -1,6 +1,7 @@
-// Tells the walk through a paradox, a step to a line.
+// Tells walks and suppositions, a step to a line.
 import ./cards { CardSet, Layout, Seat }
 import ./paradox { is_contradiction }
+import ./supposition { Supposition }
 import ./walk { Known, Walk, is_sound }
 import ./wording { labeling, letter, names }
 
@@ -21,6 +22,22 @@ pub fn explain(layout: Layout, circle: CardSet) -> List<Text> {
   proof stays_on_table(steps, layout, circle, Known {})
   tell(steps, layout, Known {}, "  ", edit lines)
   lines + ["", "No labels can work until at least one of {names(circle)} shows its other side."]
+}
+
+pub fn tell_supposition(layout: Layout, supposed: Supposition) -> List<Text> {
+  var lines: List<Text> = ["Supposing {labeling(supposed.given.trues, supposed.given.falses)}:"]
+  for step in supposed.steps {
+    lines.push("  {deduction(layout, step.card, step.before, step.after)}")
+  }
+
+  open = layout.everyone().without(supposed.known.cards())
+  if supposed.clash is some(card) {
+    lines + ["  {clash(layout, card, supposed.known)}", "These faces don't allow that."]
+  } else if open.is_empty() {
+    lines + ["Every card agrees. Type keep to use these labels."]
+  } else {
+    lines + ["Nothing more follows directly. Still open: {names(open)}."]
+  }
 }
 
 fn quote(layout: Layout, seat: Seat) -> Text {

@@ -4,6 +4,7 @@ import ./commands { Command }
 import ./dealer { DealId, last_level }
 import ./game { Game, Refusal, is_won }
 import ./narration
+import ./walk { Known }
 import ./wording { letter, names }
 
 pub type Session {
@@ -25,18 +26,19 @@ const welcome = """
   """
 
 const help = """
-  turn B        turn a card over, or back again, which returns the turn
-  true A C      label cards true
-  false B D     label cards false
-  label TFFT    label every card at once, starting from A
-  clear A       take labels off
-  check         win if the table agrees with itself, or else see why it doesn't
-  hint          give away one move
-  show          show the table again
-  reset         put the cards back as they were dealt
-  new           deal again: "new 3" is level 3 of 5, and "new 3 42" its deal 42
-  next          deal at the next level
-  quit          stop playing
+  turn B          turn a card over, or back again, which returns the turn
+  true A C        label cards true
+  false B D       label cards false
+  label TFFT      label every card at once, starting from A
+  clear A         take labels off
+  suppose A true  see what follows from labels, such as "A C true B false"
+  check           win if the table agrees with itself, or else see why it doesn't
+  hint            give away one move
+  show            show the table again
+  reset           put the cards back as they were dealt
+  new             deal again: "new 3" is level 3 of 5, and "new 3 42" its deal 42
+  next            deal at the next level
+  quit            stop playing
 
   A card that counts its own color counts itself too.
   """
@@ -56,7 +58,7 @@ pub fn Session.opening(self) -> List<Text> {
   @table_lines()
     + [""]
     + @verdict_lines()
-    + ["", "Try: turn B, true A C, false D, check, hint, or help."]
+    + ["", "Try: turn B, suppose A true, true A C, false D, check, hint, or help."]
 }
 
 // `fresh_number` is the deal to use if the command asks for a new one and doesn't say which.
@@ -94,13 +96,13 @@ pub fn Session.respond(edit self, command: Command, fresh_number: u32) -> List<T
   }
 
   match command {
-    :turn(_) | :label(_, _) | :label_all(_) | :check | :hint | :reset if @is_solved => [
-      "This deal is solved. {@what_next()}",
-    ]
+    :turn(_) | :label(_, _) | :label_all(_) | :suppose(_) | :check | :hint | :reset
+      if @is_solved => ["This deal is solved. {@what_next()}"]
     :turn(chosen) => @play(game => game.turn(chosen))
     :label(chosen, label) => @play(game => game.label(chosen, label))
     :label_all(labels) => @play(game => game.label_all(labels))
     :reset => @play(game => { game = Game.new(game.deal) })
+    :suppose(given) => @suppose(given)
     :check => @check()
     :hint => [@hint()]
     :show => @table_lines()
@@ -122,6 +124,11 @@ fn Session.play(edit self, move: fn(edit Game) fails Refusal) -> List<Text> {
 
   move(edit @game) catch refusal { return [@refusal_line(refusal)] }
   @table_lines()
+}
+
+fn Session.suppose(self, given: Known) -> List<Text> {
+  supposed = @game.suppose(given) catch refusal { return [@refusal_line(refusal)] }
+  narration.tell_supposition(@game.layout(), supposed)
 }
 
 fn Session.check(edit self) -> List<Text> {

@@ -4,6 +4,13 @@ fn ring_session() -> Session {
   Session { id: DealId { level: 1, number: 0 }, game: Game.new(ring_deal()) }
 }
 
+// Returns a real deal, after these commands.
+fn played(level: dealer.Level, number: u32, lines: [Str]) -> Session {
+  var sitting = Session.new(DealId { level, number })
+  for line in lines { _ = sitting.say(line) }
+  sitting
+}
+
 fn Session.say(edit self, line: Str) -> Text {
   command = commands.parse(line) else panic("the line is blank")
   @respond(command, 77).join("\n")
@@ -32,15 +39,26 @@ test "a solved table stays as it is" {
   var sitting = ring_session()
   for line in ["turn b", "label tfft", "check"] { _ = sitting.say(line) }
   solved = copy sitting
-  expect sitting.say(each("turn b", "false a", "label ffff", "reset", "check", "hint"))
-    .starts_with("This deal is solved.")
+  expect sitting.say(
+    each(
+      "turn b",
+      "false a",
+      "label ffff",
+      "suppose a true",
+      "suppose h true",
+      "reset",
+      "check",
+      "hint",
+    )
+  ).starts_with("This deal is solved.")
   expect sitting == solved
 }
 
 test "a refused move says why" {
   var sitting = ring_session()
   expect sitting.say("turn a b") == "Only 1 card may be turned at a time."
-  expect sitting.say("true a e") == "The cards on the table are A, B, C and D."
+  expect sitting.say(each("true a e", "suppose H true", "suppose a true e false"))
+    == "The cards on the table are A, B, C and D."
   expect sitting.say(each("label tft", "label tftftftft"))
     == "Give one T or F for each of the 4 cards."
   expect sitting == ring_session()
@@ -136,4 +154,70 @@ test "each example in the help can be typed in" {
   for line in ring_session().say("help").lines() {
     if line.cut_text("  ") is (example, some(_)) { expect commands.parse(example) is not none }
   }
+}
+
+expect ring_session().opening().last()
+  == "Try: turn B, suppose A true, true A C, false D, check, hint, or help."
+
+test "a supposition is followed to a contradiction, or until every card agrees" {
+  var sitting = played(1, 1, ["turn A"])
+  expect sitting.say("suppose B true") == """
+    Supposing B true:
+      B is true, so its claim holds. That makes A true.
+      A is true, so its claim holds. That makes C and D false.
+      With D false, C's claim holds, yet C is false. Contradiction!
+    These faces don't allow that.
+    """
+  expect sitting.say("Suppose A is false") == """
+    Supposing A false:
+      With A false, B's claim fails, so B is false.
+      With A and B false, D's claim holds, so D is true.
+      With D true, C's claim fails, so C is false.
+    Every card agrees. Type keep to use these labels.
+    """
+  expect sitting.say("suppose a, b are false and D true") == """
+    Supposing D true and A and B false:
+      With D true, C's claim fails, so C is false.
+    Every card agrees. Type keep to use these labels.
+    """
+}
+
+test "a supposition can leave cards open, and neither reads nor changes the table's labels" {
+  var sitting = played(3, 42, ["turn B F", "true A D"])
+  shown = sitting.say("show")
+  expect sitting.say("suppose A false") == """
+    Supposing A false:
+    Nothing more follows directly. Still open: B, C, D, E and F.
+    """
+  expect sitting.say("suppose D false") == """
+    Supposing D false:
+      With D false, E's claim holds, so E is true.
+    Nothing more follows directly. Still open: A, B, C and F.
+    """
+  expect sitting.say("show") == shown
+}
+
+test "a supposition looks again from A after each step, and can fail before any" {
+  var sitting = played(2, 7, ["turn D"])
+  expect sitting.say("suppose A true") == """
+    Supposing A true:
+      A is true, so its claim holds. That makes D false.
+      D is false, so its claim fails. That makes C false.
+      C is false, so its claim fails. That makes E true.
+      With E true, B's claim holds, so B is true.
+    Every card agrees. Type keep to use these labels.
+    """
+  expect sitting.say("suppose E true") == """
+    Supposing E true:
+      With E true, B's claim holds, so B is true.
+      With E true, C's claim fails, so C is false.
+      With C false, D's claim fails, so D is false.
+      With D false, A's claim holds, so A is true.
+    Every card agrees. Type keep to use these labels.
+    """
+  expect sitting.say("suppose E false") == """
+    Supposing E false:
+      With E false, E's claim holds, yet E is false. Contradiction!
+    These faces don't allow that.
+    """
 }

@@ -22,7 +22,7 @@ pub fn Known.supposing(self, card: Seat, label: Bool) -> Known {
   }
 }
 
-fn Known.allows(self, labels: Labels) -> Bool {
+pub fn Known.allows(self, labels: Labels) -> Bool {
   @trues.without(labels).is_empty() and @falses.within(labels).is_empty()
 }
 
@@ -80,13 +80,13 @@ pub spec fn is_sound(walk: Walk, layout: Layout, circle: CardSet, known: Known) 
   }
 }
 
-spec fn cannot_be_right(layout: Layout, card: Seat, known: Known) -> Bool {
+pub spec fn cannot_be_right(layout: Layout, card: Seat, known: Known) -> Bool {
   every labels: Labels {
     if known.allows(labels) { not is_right(layout, card, labels) }
   }
 }
 
-spec fn follows(layout: Layout, card: Seat, known: Known, after: Known) -> Bool {
+pub spec fn follows(layout: Layout, card: Seat, known: Known, after: Known) -> Bool {
   every labels: Labels {
     if known.allows(labels) and is_right(layout, card, labels) { after.allows(labels) }
   }
@@ -94,7 +94,7 @@ spec fn follows(layout: Layout, card: Seat, known: Known, after: Known) -> Bool 
 
 // A step learns something, in one of the two ways that can be told: from the card's known label, or
 // from a sentence whose truth is settled, which gives the card its label and nothing else.
-spec fn is_one_thought(layout: Layout, card: Seat, known: Known, after: Known) -> Bool {
+pub spec fn is_one_thought(layout: Layout, card: Seat, known: Known, after: Known) -> Bool {
   is_coherent(after)
     and extends(after, known)
     and after != known
@@ -192,7 +192,7 @@ fn shortest(layout: Layout, circle: CardSet, known: Known, edit found: Map<Known
 
 // A step goes from a card's label to what it speaks of, or from the truth of its sentence to its
 // label. Anything subtler is left to a supposition, which spells it out.
-fn is_easy_to_read(layout: Layout, card: Seat, known: Known) -> Bool {
+pub fn is_easy_to_read(layout: Layout, card: Seat, known: Known) -> Bool {
   require card < layout.cards.size
   claim if known.cards().has(card) { result }
   claim if result { is_easy(layout, card, known) }
@@ -220,7 +220,7 @@ fn is_easy_to_read(layout: Layout, card: Seat, known: Known) -> Bool {
 }
 
 // Returns all that's known once this card has to agree with its label, or none if it can't.
-fn consequences(layout: Layout, card: Seat, known: Known) -> Known? {
+pub fn consequences(layout: Layout, card: Seat, known: Known) -> Known? {
   require card < layout.cards.size
   claim if result is some(after) {
     follows(layout, card, known, after)

@@ -1,7 +1,7 @@
 // Why the search for a walk ends, and always finds one.
 part of walk
 
-spec fn unknown_count(known: Known) -> Int { max_cards - known.cards().size() }
+pub spec fn unknown_count(known: Known) -> Int { max_cards - known.cards().size() }
 
 // No card is known to be both true and false.
 spec fn is_coherent(known: Known) -> Bool { known.trues.within(known.falses).is_empty() }

@@ -36,6 +36,7 @@ To win this one, type `turn A`, `label FFFT` and `check`, each on its own line.
 | `true A C`, `false B`, `clear A` | label cards, or take their labels off |
 | `label TFFT` | label every card at once, starting from A |
 | `suppose A C true B false` | see what follows from those labels, ignoring the table's own and changing none |
+| `keep` | put the latest supposition's labels, given and deduced, on their cards |
 | `check` or `why` | win, or see the paradox or the labels that are wrong |
 | `hint` | be told one move, and what to type for it |
 | `show`, `reset` | see the table again, or put it back as it was dealt |

@@ -8,6 +8,7 @@ pub type Command =
   | label(CardSet, Bool?)
   | label_all(List<Bool>)
   | suppose(Known)
+  | keep
   | check
   | hint
   | show
@@ -49,6 +50,7 @@ pub fn parse(line: Str) -> Command? {
 }
 
 table bare_command(verb: Str) -> Command? {
+  "keep"                  => :keep
   "check" or "why"        => :check
   "hint"                  => :hint
   "show"                  => :show

@@ -2,7 +2,7 @@
 import ./cards { CardSet, Labels, Layout, Seat, is_consistent, is_right, max_cards }
 import ./deal { Deal }
 import ./paradox { is_contradiction, is_paradox, is_solvable }
-import ./supposition { Supposition }
+import ./supposition { Supposition, can_be_kept }
 import ./walk { Known }
 
 pub type Game {
@@ -10,6 +10,7 @@ pub type Game {
   pub readonly turned: CardSet = CardSet {},
   pub readonly labeled: CardSet = CardSet {},
   pub readonly labels: Labels = Labels {},
+  pub readonly to_keep: Known? = none,  // the labels that the latest supposition reached
 }
   // The player never has more cards turned than the limit.
   claim @turned.size() <= @deal.turn_limit
@@ -17,8 +18,12 @@ pub type Game {
   claim @turned.union(@labeled).without(CardSet.first(@deal.cards.size)).is_empty()
   // Only a card that has a label counts as true.
   claim @labels.without(@labeled).is_empty()
+  // The labels to keep are for cards on the table. If every card has one, they work as it now lies.
+  claim if @to_keep is some(known) {
+    can_be_kept(Layout { cards: @deal.cards, turned: @turned }, known)
+  }
 
-pub type Refusal = not_on_table | too_many_turns | wrong_label_count
+pub type Refusal = not_on_table | too_many_turns | wrong_label_count | nothing_to_keep
 
 pub type Verdict =
   | won
@@ -51,7 +56,12 @@ fn Game.is_off_table(self, chosen: CardSet) -> Bool {
 // Turns the cards over all at once, so that turning one back pays for turning another.
 pub fn Game.turn(edit self, chosen: CardSet) {
   claim fails == (@is_off_table(chosen) or (old @turned).toggling(chosen).size() > @deal.turn_limit)
-  claim if fails { self == old self } else { self == Game { ..old self, turned: @turned } }
+  claim if fails {
+    self == old self
+  } else {
+    self == Game { ..old self, turned: @turned, to_keep: none }
+  }
+
   claim if succeeds {
     every seat in 0..max_cards {
       @turned.has(seat) == ((old @turned).has(seat) != chosen.has(seat))
@@ -62,6 +72,7 @@ pub fn Game.turn(edit self, chosen: CardSet) {
   turned = @turned.toggling(chosen)
   if turned.size() > @deal.turn_limit { fail Refusal.too_many_turns }
   @turned = turned
+  @to_keep = none
 }
 
 // Gives the cards this label, or takes their labels off if it's none.
@@ -93,11 +104,27 @@ pub fn Game.label_all(edit self, labels: [Bool]) {
 }
 
 // Follows these labels through the upward faces. The table's own labels play no part.
-pub fn Game.suppose(self, given: Known) -> Supposition {
+pub fn Game.suppose(edit self, given: Known) -> Supposition {
   claim fails == @is_off_table(given.cards())
+  claim if fails { self == old self } else { self == Game { ..old self, to_keep: @to_keep } }
+  claim if succeeds { result == supposition.follow(@layout(), given) }
+  claim if succeeds {
+    @to_keep == if result.clash is none { result.known } else { none }
+  }
 
   if @is_off_table(given.cards()) { fail Refusal.not_on_table }
-  supposition.follow(@layout(), given)
+  supposed = supposition.follow(@layout(), given)
+  @to_keep = if supposed.clash is none { supposed.known } else { none }
+  supposed
+}
+
+// Puts the latest supposition's labels on their cards.
+pub fn Game.keep(edit self) {
+  claim fails == (@to_keep is none)
+
+  known = @to_keep else fail Refusal.nothing_to_keep
+  @labeled = @labeled.union(known.cards())
+  @labels = @labels.without(known.falses).union(known.trues)
 }
 
 // Every card has a label, and each label equals the truth of its sentence under those labels.

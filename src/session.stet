@@ -32,6 +32,7 @@ const help = """
   label TFFT      label every card at once, starting from A
   clear A         take labels off
   suppose A true  see what follows from labels, such as "A C true B false"
+  keep            put the latest supposition's labels on their cards
   check           win if the table agrees with itself, or else see why it doesn't
   hint            give away one move
   show            show the table again
@@ -84,6 +85,13 @@ pub fn Session.respond(edit self, command: Command, fresh_number: u32) -> List<T
   claim if command is :check | :hint { @id == old @id and @game == old @game }
   claim if command is :show | :help | :quit { self == old self }
 
+  // An accepted turn or reset leaves nothing to keep. Otherwise only a supposition or a new deal
+  // changes what there is.
+  claim if command is not :suppose(_) | :new(_, _) | :next {
+    is_dropped = command is :turn(_) | :reset and is_allowed(old self, command)
+    @game.to_keep == if is_dropped { none } else { old @game.to_keep }
+  }
+
   // Only a new deal replaces a solved table.
   claim if old @is_solved and command is not :new(_, _) | :next { self == old self }
   claim if command is :new(level, number) {
@@ -96,11 +104,12 @@ pub fn Session.respond(edit self, command: Command, fresh_number: u32) -> List<T
   }
 
   match command {
-    :turn(_) | :label(_, _) | :label_all(_) | :suppose(_) | :check | :hint | :reset
+    :turn(_) | :label(_, _) | :label_all(_) | :suppose(_) | :keep | :check | :hint | :reset
       if @is_solved => ["This deal is solved. {@what_next()}"]
     :turn(chosen) => @play(game => game.turn(chosen))
     :label(chosen, label) => @play(game => game.label(chosen, label))
     :label_all(labels) => @play(game => game.label_all(labels))
+    :keep => @play(game => game.keep())
     :reset => @play(game => { game = Game.new(game.deal) })
     :suppose(given) => @suppose(given)
     :check => @check()
@@ -126,7 +135,7 @@ fn Session.play(edit self, move: fn(edit Game) fails Refusal) -> List<Text> {
   @table_lines()
 }
 
-fn Session.suppose(self, given: Known) -> List<Text> {
+fn Session.suppose(edit self, given: Known) -> List<Text> {
   supposed = @game.suppose(given) catch refusal { return [@refusal_line(refusal)] }
   narration.tell_supposition(@game.layout(), supposed)
 }
@@ -176,6 +185,7 @@ fn Session.refusal_line(self, refusal: Refusal) -> Text {
   match refusal {
     :not_on_table => "The cards on the table are {names(@game.layout().everyone())}."
     :wrong_label_count => "Give one T or F for each of the {@game.deal.cards.size} cards."
+    :nothing_to_keep => "Nothing to keep. Try: suppose A true"
     :too_many_turns => {
       limit = "Only {@game.deal.turn_limit.with_noun("card", "cards")} may be turned at a time."
       if @game.turned.is_empty() {
@@ -220,7 +230,7 @@ pub fn can_still_be_won(take sitting: Session) -> Bool {
 
 // The rest of this file says what the commands do, in the terms that the claims use.
 
-// The session is at this id, with nothing turned, labeled or counted.
+// The session is at this id, with nothing turned, labeled, supposed or counted.
 pub spec fn is_fresh(sitting: Session, id: DealId) -> Bool {
   sitting.id == id
     and not sitting.is_solved
@@ -228,10 +238,11 @@ pub spec fn is_fresh(sitting: Session, id: DealId) -> Bool {
     and sitting.hints == 0
     and sitting.game.turned.is_empty()
     and sitting.game.labeled.is_empty()
+    and sitting.game.to_keep is none
 }
 
 pub spec fn is_move(command: Command) -> Bool {
-  command is :turn(_) | :label(_, _) | :label_all(_) | :reset
+  command is :turn(_) | :label(_, _) | :label_all(_) | :keep | :reset
 }
 
 pub spec fn is_allowed(sitting: Session, move: Command) -> Bool {
@@ -241,6 +252,7 @@ pub spec fn is_allowed(sitting: Session, move: Command) -> Bool {
       are_on_table(game, chosen) and game.turned.toggling(chosen).size() <= game.deal.turn_limit
     :label(chosen, _) => are_on_table(game, chosen)
     :label_all(labels) => labels.size == game.deal.cards.size
+    :keep => game.to_keep is not none
     :reset => true
     else => false
   }
@@ -270,6 +282,7 @@ spec fn label_after(game: Game, move: Command, seat: Seat) -> Bool? {
   match move {
     :label(chosen, label) if chosen.has(seat) => label
     :label_all(labels) => labels.get(seat)
+    :keep if game.to_keep is some(known) => known.label_of(seat) else game.label_of(seat)
     :reset => none
     else => game.label_of(seat)
   }

@@ -46,6 +46,7 @@ test "a solved table stays as it is" {
       "label ffff",
       "suppose a true",
       "suppose h true",
+      "keep",
       "reset",
       "check",
       "hint",
@@ -220,4 +221,61 @@ test "a supposition looks again from A after each step, and can fail before any"
       With E false, E's claim holds, yet E is false. Contradiction!
     These faces don't allow that.
     """
+}
+
+const nothing_to_keep = "Nothing to keep. Try: suppose A true"
+
+// Returns the table's labels, such as "TF?T".
+fn Session.marks(self) -> Text {
+  marks = @game.layout().everyone().seats().map(seat => match @game.label_of(seat) {
+    some(true) => "T"
+    some(false) => "F"
+    none => "?"
+  })
+
+  marks.join("")
+}
+
+test "keep shows the table with the supposition's labels, and it takes a check to win" {
+  var sitting = played(1, 1, ["turn A", "suppose B true", "Suppose A is false"])
+  expect sitting.say("keep") == played(1, 1, ["turn A"]).say("label FFFT")
+  expect not sitting.is_solved
+  expect sitting.say("check").contains("You win")
+}
+
+test "keep replaces only the supposition's labels, and can be repeated" {
+  var sitting =
+    played(3, 42, ["turn B F", "true A D", "suppose A false", "suppose D false", "keep"])
+  expect sitting.marks() == "T??FT?"
+  _ = sitting.say(each("clear E", "false E", "true D"))
+  _ = sitting.say("keep")
+  expect sitting.marks() == "T??FT?"
+}
+
+expect played(1, 1, []).say("keep") == nothing_to_keep
+
+test "there's nothing to keep after a contradiction, a turn, a reset or a new deal" {
+  var sitting = played(2, 7, ["turn D", "suppose A true"])
+  lines = each("suppose E false", "turn D", "turn D;turn D", "reset", "new 2 7", "next")
+  for line in lines.split(';') { _ = sitting.say(line) }
+  before = copy sitting
+  expect sitting.say("keep") == nothing_to_keep and sitting == before
+}
+
+test "a reset that turns nothing back still leaves nothing to keep" {
+  var sitting = played(3, 42, ["suppose A false", "keep"])
+  expect sitting.marks() == "F?????"
+  _ = sitting.say("reset")
+  expect sitting.say("keep") == nothing_to_keep
+}
+
+test "refused commands, labels and questions leave the supposition as it was" {
+  var sitting = played(1, 1, ["turn A", "suppose a, b are false and D true"])
+  for line in [
+    "suppose H true", "turn B", "turn H", "label TTTF", "check", "hint", "show", "keep",
+  ] {
+    _ = sitting.say(line)
+  }
+
+  expect sitting.marks() == "FFFT"
 }

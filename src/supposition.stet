@@ -1,5 +1,5 @@
 // Follows the labels that the player supposes, as far as they lead with no further supposition.
-import ./cards { Labels, Layout, Seat, is_consistent }
+import ./cards { Labels, Layout, Seat, is_consistent, is_self_contained }
 import ./walk { Known, cannot_be_right, consequences, follows, is_easy_to_read, is_one_thought }
 
 // The card's sentence settles more labels.
@@ -13,6 +13,7 @@ pub data Supposition {
 }
 
 pub fn follow(layout: Layout, given: Known) -> Supposition {
+  proved require is_self_contained(layout.cards) and is_on_table(layout, given)
   claim result.given == given
 
   // It never rules out a labeling that works and fits what was supposed.
@@ -25,6 +26,7 @@ pub fn follow(layout: Layout, given: Known) -> Supposition {
   // Its steps and its contradiction are of the kinds that a walk has, so the same words tell them.
   claim every step in result.steps { is_sound(step, layout) }
   claim if result.clash is some(card) { is_clash(layout, card, result.known) }
+  claim if result.clash is none { can_be_kept(layout, result.known) }
   claim terminates
 
   var known = given, steps = List<Step>()
@@ -67,4 +69,16 @@ spec fn is_sound(step: Step, layout: Layout) -> Bool {
 
 spec fn is_clash(layout: Layout, card: Seat, known: Known) -> Bool {
   known.cards().has(card) and cannot_be_right(layout, card, known)
+}
+
+spec fn is_on_table(layout: Layout, known: Known) -> Bool {
+  known.cards().without(layout.everyone()).is_empty()
+}
+
+// The labels are for cards on the table, and if no card is left open, they work.
+pub spec fn can_be_kept(layout: Layout, known: Known) -> Bool {
+  is_on_table(layout, known)
+    and if layout.everyone().without(known.cards()).is_empty() {
+      is_consistent(layout, known.trues)
+    }
 }

@@ -14,6 +14,10 @@ pub type Walk =
 
 pub fn Known.cards(self) -> CardSet { @trues.union(@falses) }
 
+pub spec fn Known.label_of(self, card: Seat) -> Bool? {
+  if @cards().has(card) { @trues.has(card) } else { none }
+}
+
 pub fn Known.supposing(self, card: Seat, label: Bool) -> Known {
   if label {
     Known { ..self, trues: @trues.including(card) }

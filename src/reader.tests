@@ -340,6 +340,7 @@ test "read as English, every layout is judged and explained rightly, and one win
     [(choice, labels)] = terminal.explore(opening, [1, 1, 2, 2, 3][level - 1])
       else panic("there isn't just one way to win")
     screen = read_screen(terminal.lay_out(opening, choice))
-    expect terminal.try_labels(screen, labels)[0].contains("You win")
+    reply = terminal.try_labels(screen, labels)
+    expect reply[0] == "The table agrees with itself." and reply[1].starts_with("You win")
   })
 }

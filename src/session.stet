@@ -12,6 +12,7 @@ pub type Session {
   game: Game,
   is_solved: Bool = false,
   checks: Int = 0,
+  suppositions: Int = 0,
   hints: Int = 0,
 }
   // A deal only counts as solved while its table agrees with itself.
@@ -137,6 +138,7 @@ fn Session.play(edit self, move: fn(edit Game) fails Refusal) -> List<Text> {
 
 fn Session.suppose(edit self, given: Known) -> List<Text> {
   supposed = @game.suppose(given) catch refusal { return [@refusal_line(refusal)] }
+  @suppositions += 1
   narration.tell_supposition(@game.layout(), supposed)
 }
 
@@ -161,12 +163,14 @@ fn Session.hint(edit self) -> Text {
 
 fn Session.score(self) -> Text {
   hints = if @hints == 0 { "no hints" } else { @hints.with_noun("hint", "hints") }
-  "{@checks.with_noun("check", "checks")} and {hints}"
+  checks = @checks.with_noun("check", "checks")
+  if @suppositions == 0 { return "{checks} and {hints}" }
+  "{checks}, {@suppositions.with_noun("supposition", "suppositions")} and {hints}"
 }
 
 fn Session.verdict_lines(self) -> List<Text> {
   match @game.verdict() {
-    :won => ["The table agrees with itself. You win, with {@score()}!", @what_next()]
+    :won => ["The table agrees with itself.", "You win, with {@score()}!", @what_next()]
     :paradox(circle) => narration.explain(@game.layout(), circle)
     :unlabeled(missing) => [
       "No paradox now! These faces can be labeled. Still to label: {names(missing)}.",
@@ -235,6 +239,7 @@ pub spec fn is_fresh(sitting: Session, id: DealId) -> Bool {
   sitting.id == id
     and not sitting.is_solved
     and sitting.checks == 0
+    and sitting.suppositions == 0
     and sitting.hints == 0
     and sitting.game.turned.is_empty()
     and sitting.game.labeled.is_empty()

@@ -30,7 +30,8 @@ test "each check says what stands in the way, until the win" {
     """
   _ = sitting.say("true d")
   expect sitting.say("check") == """
-    The table agrees with itself. You win, with 4 checks and no hints!
+    The table agrees with itself.
+    You win, with 4 checks and no hints!
     Type next for level 2, or new for another like this.
     """
 }
@@ -240,7 +241,11 @@ test "keep shows the table with the supposition's labels, and it takes a check t
   var sitting = played(1, 1, ["turn A", "suppose B true", "Suppose A is false"])
   expect sitting.say("keep") == played(1, 1, ["turn A"]).say("label FFFT")
   expect not sitting.is_solved
-  expect sitting.say("check").contains("You win")
+  expect sitting.say("check") == """
+    The table agrees with itself.
+    You win, with 1 check, 2 suppositions and no hints!
+    Type next for level 2, or new for another like this.
+    """
 }
 
 test "keep replaces only the supposition's labels, and can be repeated" {
@@ -278,4 +283,16 @@ test "refused commands, labels and questions leave the supposition as it was" {
   }
 
   expect sitting.marks() == "FFFT"
+}
+
+test "the score counts only this deal's accepted suppositions" {
+  var sitting = played(1, 1, ["suppose A true", "new 1 1", "turn A", "suppose A false"])
+  for line in ["suppose H true", "keep", "keep"] { _ = sitting.say(line) }
+  expect sitting.say("check").contains("\nYou win, with 1 check, 1 supposition and no hints!\n")
+}
+
+test "reset keeps the count of suppositions" {
+  var sitting = played(2, 7, ["turn D", "suppose A true", "suppose E true", "suppose E false"])
+  for line in ["suppose A true", "reset", "turn D", "label TTFFT"] { _ = sitting.say(line) }
+  expect sitting.say("check").contains("\nYou win, with 1 check, 4 suppositions and no hints!\n")
 }

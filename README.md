@@ -38,6 +38,7 @@ To win this one, type `turn A`, `label FFFT` and `check`, each on its own line.
 | `suppose A C true B false` | see what follows from those labels, ignoring the table's own and changing none |
 | `keep` | put the latest supposition's labels, given and deduced, on their cards |
 | `check` or `why` | win, or see the paradox or the labels that are wrong |
+| `circles` | list the paradoxes shown in this deal, and whether each is standing or broken |
 | `hint` | be told one move, and what to type for it |
 | `show`, `reset` | see the table again, or put it back as it was dealt |
 | `new`, `new 3`, `new 3 42`, `next` | deal again, at a chosen level, by number, or a level higher |

@@ -10,6 +10,7 @@ pub type Command =
   | suppose(Known)
   | keep
   | check
+  | circles
   | hint
   | show
   | reset
@@ -52,6 +53,7 @@ pub fn parse(line: Str) -> Command? {
 table bare_command(verb: Str) -> Command? {
   "keep"                  => :keep
   "check" or "why"        => :check
+  "circles"               => :circles
   "hint"                  => :hint
   "show"                  => :show
   "reset"                 => :reset

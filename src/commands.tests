@@ -15,6 +15,7 @@ expect parse("new 1 4294967295") == :new(1, 4_294_967_295)
 test "each word gives its own command" {
   expect parse(each("check", "why")) == :check
   expect parse("keep") == :keep
+  expect parse("circles") == :circles
   expect parse("hint") == :hint
   expect parse("show") == :show
   expect parse("reset") == :reset
@@ -25,7 +26,7 @@ test "each word gives its own command" {
 
 test "a mistake is named" {
   expect parse("dance") fails :unknown_command
-  expect parse(each("check b", "keep A")) fails :extra_words
+  expect parse(each("check b", "keep A", "circles now")) fails :extra_words
   expect parse(each("turn", "turn i", "true 1", "false é", "clear ,")) fails :bad_cards
   expect parse(each("label", "label tx", "label true")) fails :bad_labels
   expect parse(

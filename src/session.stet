@@ -1,15 +1,18 @@
 // A sitting at the table: it takes commands, and returns the lines to print.
 import ./cards { CardSet, Seat, max_cards }
+import ./circle { Circle }
 import ./commands { Command }
 import ./dealer { DealId, last_level }
 import ./game { Game, Refusal, is_won }
 import ./narration
+import ./paradox { is_paradox }
 import ./walk { Known }
 import ./wording { letter, names }
 
 pub type Session {
   id: DealId,
   game: Game,
+  circles: List<Circle> = [],  // the paradoxes shown in this deal, oldest first
   is_solved: Bool = false,
   checks: Int = 0,
   suppositions: Int = 0,
@@ -17,6 +20,8 @@ pub type Session {
 }
   // A deal only counts as solved while its table agrees with itself.
   claim if @is_solved { is_won(@game) }
+  // Every listed circle is a real contradiction among this deal's cards.
+  claim every listed in @circles { listed.is_contradiction_in(@game.deal.cards) }
 
 const welcome = """
   SEE OTHER SIDE
@@ -35,6 +40,7 @@ const help = """
   suppose A true  see what follows from labels, such as "A C true B false"
   keep            put the latest supposition's labels on their cards
   check           win if the table agrees with itself, or else see why it doesn't
+  circles         list the paradoxes that you've met, and which still stand
   hint            give away one move
   show            show the table again
   reset           put the cards back as they were dealt
@@ -52,7 +58,9 @@ pub fn introduction() -> List<Text> { lines_of(welcome) }
 pub fn Session.new(id: DealId) -> Session {
   claim is_fresh(result, id) and result.game.deal == dealer.deal(id)
 
-  Session { id, game: Game.new(dealer.deal(id)) }
+  var sitting = Session { id, game: Game.new(dealer.deal(id)) }
+  sitting.judge()
+  sitting
 }
 
 // Shows a fresh deal, and why it's a paradox.
@@ -84,7 +92,7 @@ pub fn Session.respond(edit self, command: Command, fresh_number: u32) -> List<T
 
   // Looking at the table, or asking about it, leaves it as it is.
   claim if command is :check | :hint { @id == old @id and @game == old @game }
-  claim if command is :show | :help | :quit { self == old self }
+  claim if command is :circles | :show | :help | :quit { self == old self }
 
   // An accepted turn or reset leaves nothing to keep. Otherwise only a supposition or a new deal
   // changes what there is.
@@ -114,6 +122,7 @@ pub fn Session.respond(edit self, command: Command, fresh_number: u32) -> List<T
     :reset => @play(game => { game = Game.new(game.deal) })
     :suppose(given) => @suppose(given)
     :check => @check()
+    :circles => @circles.map(listed => @circle_line(listed))
     :hint => [@hint()]
     :show => @table_lines()
     :new(level, number) =>
@@ -146,8 +155,15 @@ fn Session.check(edit self) -> List<Text> {
   claim @is_solved == is_won(@game)
 
   @checks += 1
-  @is_solved = @game.verdict() is :won
+  @judge()
   @verdict_lines()
+}
+
+// Records the verdict that the opening or a check is about to show.
+fn Session.judge(edit self) {
+  verdict = @game.verdict()
+  @is_solved = verdict is :won
+  if verdict is :paradox(cited) { @circles.push_unique(Circle.of(@game.layout(), cited)) }
 }
 
 fn Session.hint(edit self) -> Text {
@@ -183,6 +199,12 @@ fn Session.verdict_lines(self) -> List<Text> {
 fn Session.mismatch_line(self, seat: Seat) -> Text {
   label = @game.labels.has(seat)
   "  {letter(seat)} is labeled {label}, but under your labels its claim is {not label}."
+}
+
+fn Session.circle_line(self, listed: Circle) -> Text {
+  faces = if listed.turned.is_empty() { "as dealt" } else { "with {names(listed.turned)} turned" }
+  state = if listed.is_standing(@game.layout()) { "standing" } else { "broken" }
+  "{names(listed.cited)}, {faces}: {state}."
 }
 
 fn Session.refusal_line(self, refusal: Refusal) -> Text {
@@ -230,6 +252,14 @@ pub fn can_still_be_won(take sitting: Session) -> Bool {
   proof game.repair_wins(sitting.game)
   _ = sitting.respond(:check, 0)
   sitting.is_solved
+}
+
+// While any listed circle is standing, the table is a paradox.
+pub proof fn standing_means_paradox(sitting: Session) {
+  spec layout = sitting.game.layout()
+  claim every listed in sitting.circles {
+    if listed.is_standing(layout) { is_paradox(layout) }
+  }
 }
 
 // The rest of this file says what the commands do, in the terms that the claims use.

@@ -296,3 +296,38 @@ test "reset keeps the count of suppositions" {
   for line in ["suppose A true", "reset", "turn D", "label TTFFT"] { _ = sitting.say(line) }
   expect sitting.say("check").contains("\nYou win, with 1 check, 4 suppositions and no hints!\n")
 }
+
+test "circles lists each paradox once, through a reset, until the next deal" {
+  var sitting = played(5, 42, [])
+  expect sitting.say("circles") == "A and H, as dealt: standing."
+  for line in ["turn C", "check"] { _ = sitting.say(line) }
+  expect sitting.say("circles") == "A and H, as dealt: standing."
+  for line in ["turn H", "check", "check"] { _ = sitting.say(line) }
+  expect sitting.say("circles") == """
+    A and H, as dealt: broken.
+    A, E and H, with H turned: standing.
+    """
+  for line in ["reset", "check"] {
+    _ = sitting.say(line)
+    expect sitting.say("circles") == """
+      A and H, as dealt: standing.
+      A, E and H, with H turned: broken.
+      """
+  }
+
+  _ = sitting.say("new 1 1")
+  expect sitting.say("circles") == "A, B, C and D, as dealt: standing."
+  _ = sitting.say("next")
+  expect sitting.say("circles") == played(2, 77, []).say("circles")
+}
+
+test "a paradox that hasn't been shown isn't listed" {
+  var sitting = played(5, 42, ["turn H", "suppose A true", "hint", "circles"])
+  expect sitting.say("circles") == "A and H, as dealt: broken."
+}
+
+test "circles isn't a check, and works on a solved table" {
+  var sitting = played(1, 1, ["turn A", "label FFFT", "circles"])
+  expect sitting.say("check").contains("You win, with 1 check and no hints!")
+  expect sitting.say("circles") == "A, B, C and D, as dealt: broken."
+}

@@ -1,6 +1,6 @@
 // A puzzle that's fit to play. `Deal.of` is the only way to make one.
 import ./cards { CardSet, Cards, Labels, Layout, is_consistent, is_self_contained }
-import ./paradox { is_paradox }
+import ./paradox { has_no_rival, is_paradox }
 
 // The cards to turn, and the labels that then work.
 pub data Repair { turned: CardSet, labels: Labels }
@@ -17,18 +17,21 @@ pub type Deal {
   // Every deal can be repaired within its turn limit.
   claim @repair.turned.size() <= @turn_limit
   claim is_consistent(Layout { cards: @cards, turned: @repair.turned }, @repair.labels)
+  // Only the repair's labels work on its faces, so a hint can give a reason for each.
+  claim has_no_rival(Layout { cards: @cards, turned: @repair.turned }, @repair.labels)
   // The repair needs no card that isn't on the table.
   claim @repair.turned.without(CardSet.first(@cards.size)).is_empty()
   claim @repair.labels.without(CardSet.first(@cards.size)).is_empty()
 
 // Returns none unless the cards speak only of one another and start in paradox, and the repair
-// works within the limit.
+// works within the limit, with the only labels that work on its faces.
 pub fn Deal.of(cards: Cards, turn_limit: Size, repair: Repair) -> Deal? {
   claim (result is not none)
     == (is_self_contained(cards)
       and is_paradox(Layout { cards })
       and repair.turned.size() <= turn_limit
       and is_consistent(Layout { cards, turned: repair.turned }, repair.labels)
+      and has_no_rival(Layout { cards, turned: repair.turned }, repair.labels)
       and repair.turned.union(repair.labels).without(CardSet.first(cards.size)).is_empty())
   claim if result is some(made) {
     made.cards == cards and made.turn_limit == turn_limit and made.repair == repair
@@ -45,6 +48,7 @@ pub fn Deal.of(cards: Cards, turn_limit: Size, repair: Repair) -> Deal? {
   if not repair.labels.without(everyone).is_empty() { return none }
   if repair.turned.size() > turn_limit { return none }
   if not repaired.all_agree(everyone, repair.labels) { return none }
+  if paradox.other_labels_work(repaired, repair.labels) { return none }
   if paradox.smallest_circle(Layout { cards }) is none { return none }
 
   Deal { cards, turn_limit, repair }

@@ -5,8 +5,15 @@ fn repair(turned: [Seat], trues: [Seat]) -> Repair {
   Repair { turned: CardSet.of(turned), labels: CardSet.of(trues) }
 }
 
-test "the ring has three repairs of one turn, and none of fewer" {
-  expect repairs(ring_cards()).filter(each => each.turned.size() <= 1)
+// Returns a ring in which two labelings work once B is turned.
+fn loose_ring() -> Cards {
+  var cards = ring_cards()
+  cards[1].back = :both(2, 3, true)
+  cards
+}
+
+test "the loose ring has three repairs of one turn, and none of fewer" {
+  expect repairs(loose_ring()).filter(each => each.turned.size() <= 1)
     == [repair([1], [0, 3]), repair([0], [2, 3]), repair([1], [1, 2, 3])]
 }
 
@@ -27,6 +34,11 @@ test "a deal is refused if either face of a card speaks of an empty seat" {
   var cards = ring_cards()
   if each(true, false) { cards[3].front = stray } else { cards[3].back = stray }
   expect Deal.of(cards, 1, repair([1], [0, 3])) is none
+}
+
+test "a deal is refused if other labels work on its repair's faces" {
+  expect Deal.of(loose_ring(), 1, repair([1], [0, 3])) is none
+  expect Deal.of(loose_ring(), 1, repair([0], [2, 3])) is not none
 }
 
 test "a deal is refused if it starts out consistent" {

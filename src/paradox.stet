@@ -53,6 +53,29 @@ fn can_agree(layout: Layout, group: CardSet) -> Bool {
   false
 }
 
+// No other way of labeling the cards on the table works.
+pub spec fn has_no_rival(layout: Layout, labels: Labels) -> Bool {
+  every other: Labels {
+    if is_consistent(layout, other) { other.within(layout.everyone()) == labels }
+  }
+}
+
+pub fn other_labels_work(layout: Layout, labels: Labels) -> Bool {
+  claim result == not has_no_rival(layout, labels)
+
+  everyone = layout.everyone()
+  for bits in 0..256 {
+    invariant every tried: Labels {
+      if tried.bits < bits and is_consistent(layout, tried) { tried.within(everyone) == labels }
+    }
+
+    other = Labels { bits: u8(bits) }
+    if other.within(everyone) != labels and layout.all_agree(everyone, other) { return true }
+  }
+
+  false
+}
+
 // Returns a smallest group of cards that can't all be labeled consistently, or none if the layout
 // isn't a paradox.
 pub fn smallest_circle(layout: Layout) -> CardSet? {

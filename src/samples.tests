@@ -12,7 +12,7 @@ pub fn layout_of(sentences: [Sentence]) -> Layout {
 pub fn ring_cards() -> Cards {
   [
     Card { color: :red, front: :one(1, false), back: :same(1, 2) },
-    Card { color: :blue, front: :one(2, false), back: :both(2, 3, true) },
+    Card { color: :blue, front: :one(2, false), back: :both(0, 2, true) },
     Card { color: :red, front: :one(0, false), back: :one(1, true) },
     Card { color: :blue, front: :tally(:exactly, 1, :red), back: :one(0, true) },
   ]

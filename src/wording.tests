@@ -32,7 +32,7 @@ test "the table shows labels, and a turned card's faces swap" {
   expect table_lines(game).join("\n") == """
       A  red   [true ]  My neighbor B is false.
                           other side: B and C have the same label.
-      B  blue  [false]  C and D are both true.
+      B  blue  [false]  My neighbors A and C are both true.
          turned           other side: My neighbor C is false.
       C  red   [  ?  ]  A is false.
                           other side: My neighbor B is true.

@@ -39,7 +39,7 @@ To win this one, type `turn A`, `label FFFT` and `check`, each on its own line.
 | `keep` | put the latest supposition's labels, given and deduced, on their cards |
 | `check` or `why` | win, or see the paradox or the labels that are wrong |
 | `circles` | list the paradoxes shown in this deal, and whether each is standing or broken |
-| `hint` | be told one move, and what to type for it |
+| `hint` | be told one move, and what to type for it, after the reason if it's a label |
 | `show`, `reset` | see the table again, or put it back as it was dealt |
 | `new`, `new 3`, `new 3 42`, `next` | deal again, at a chosen level, by number, or a level higher |
 | `help`, `quit` | list the commands, or stop |

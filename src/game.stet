@@ -3,7 +3,7 @@ import ./cards { CardSet, Labels, Layout, Seat, is_consistent, is_right, max_car
 import ./deal { Deal }
 import ./paradox { is_contradiction, is_paradox, is_solvable }
 import ./supposition { Supposition, can_be_kept }
-import ./walk { Known }
+import ./walk { Known, is_forced }
 
 pub type Game {
   pub readonly deal: Deal,
@@ -46,6 +46,16 @@ pub fn Game.layout(self) -> Layout {
 
 pub fn Game.label_of(self, seat: Seat) -> Bool? {
   if @labeled.has(seat) { @labels.has(seat) } else { none }
+}
+
+// Returns the labels of the cards that are earlier by letter.
+pub fn Game.labels_before(self, seat: Seat) -> Known {
+  claim every other in 0..max_cards {
+    result.label_of(other) == if other < seat { @label_of(other) } else { none }
+  }
+
+  earlier = @labeled.within(CardSet.first(seat))
+  Known { trues: earlier.within(@labels), falses: earlier.without(@labels) }
 }
 
 // Whether any of the chosen cards isn't in this deal.
@@ -193,6 +203,12 @@ pub fn Game.hint(self) -> Hint {
 
   claim if result is :label(seat, label) {
     seat < @deal.cards.size and label == @deal.repair.labels.has(seat) and @label_of(seat) != label
+  }
+
+  // The earlier cards are rightly labeled, and that leaves no choice about this one.
+  claim if result is :label(seat, label) {
+    (every other in 0..seat { @label_of(other) == @deal.repair.labels.has(other) })
+      and is_forced(@layout(), @labels_before(seat), seat, label)
   }
 
   // The player is only told to check if that will win.

@@ -2,7 +2,7 @@
 import ./cards { CardSet, Layout, Seat }
 import ./paradox { is_contradiction }
 import ./supposition { Supposition }
-import ./walk { Known, Walk, is_sound }
+import ./walk { Known, Walk, is_forced, is_sound }
 import ./wording { labeling, letter, names }
 
 pub fn explain(layout: Layout, circle: CardSet) -> List<Text> {
@@ -22,6 +22,25 @@ pub fn explain(layout: Layout, circle: CardSet) -> List<Text> {
   proof stays_on_table(steps, layout, circle, Known {})
   tell(steps, layout, Known {}, "  ", edit lines)
   lines + ["", "No labels can work until at least one of {names(circle)} shows its other side."]
+}
+
+// Shows that the card has this label, since the other can't go with the earlier cards' labels.
+pub fn reason(layout: Layout, earlier: Known, card: Seat, label: Bool) -> List<Text> {
+  // A reason never rules out a labeling that works and fits what it supposes.
+  proved require is_forced(layout, earlier, card, label)
+
+  // Every reason can be told.
+  claim terminates
+  claim never panics except ["deep recursion"]
+
+  var lines = List<Text>()
+  if grounds(layout.everyone(), earlier) is some(given) { lines.push("You rightly have {given}.") }
+  lines.push("  Suppose {letter(card)} is {not label}.")
+  known = earlier.supposing(card, not label)
+  steps = walk.through(layout, layout.everyone(), known)
+  proof stays_on_table(steps, layout, layout.everyone(), known)
+  tell(steps, layout, known, "    ", edit lines)
+  lines
 }
 
 pub fn tell_supposition(layout: Layout, supposed: Supposition) -> List<Text> {

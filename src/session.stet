@@ -41,7 +41,7 @@ const help = """
   keep            put the latest supposition's labels on their cards
   check           win if the table agrees with itself, or else see why it doesn't
   circles         list the paradoxes that you've met, and which still stand
-  hint            give away one move
+  hint            give away one move, with its reason if it's a label
   show            show the table again
   reset           put the cards back as they were dealt
   new             deal again: "new 3" is level 3 of 5, and "new 3 42" its deal 42
@@ -123,7 +123,7 @@ pub fn Session.respond(edit self, command: Command, fresh_number: u32) -> List<T
     :suppose(given) => @suppose(given)
     :check => @check()
     :circles => @circles.map(listed => @circle_line(listed))
-    :hint => [@hint()]
+    :hint => @hint()
     :show => @table_lines()
     :new(level, number) =>
       @start(DealId { level: level else @id.level, number: number else fresh_number })
@@ -166,14 +166,15 @@ fn Session.judge(edit self) {
   if verdict is :paradox(cited) { @circles.push_unique(Circle.of(@game.layout(), cited)) }
 }
 
-fn Session.hint(edit self) -> Text {
+fn Session.hint(edit self) -> List<Text> {
   hint = @game.hint()
   if hint is not :check { @hints += 1 }
   match hint {
-    :turn_back(seat) => "Hint: {letter(seat)} has to go back. Type: turn {letter(seat)}"
-    :turn(seat) => "Hint: {letter(seat)} has to be turned. Type: turn {letter(seat)}"
-    :label(seat, label) => "Hint: {letter(seat)} is {label}. Type: {label} {letter(seat)}"
-    :check => "There's nothing left to change. Type check."
+    :turn_back(seat) => ["Hint: {letter(seat)} has to go back. Type: turn {letter(seat)}"]
+    :turn(seat) => ["Hint: {letter(seat)} has to be turned. Type: turn {letter(seat)}"]
+    :label(seat, label) => narration.reason(@game.layout(), @game.labels_before(seat), seat, label)
+      + ["Hint: {letter(seat)} is {label}. Type: {label} {letter(seat)}"]
+    :check => ["There's nothing left to change. Type check."]
   }
 }
 

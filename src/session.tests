@@ -90,9 +90,19 @@ test "hints lead from a wrong turn to the win, and are counted" {
   _ = sitting.say("turn d")
   expect sitting.say("hint") == "Hint: B has to be turned. Type: turn B"
   for line in ["turn b", "label tftf"] { _ = sitting.say(line) }
-  expect sitting.say("hint") == "Hint: C is false. Type: false C"
+  expect sitting.say("hint") == """
+    You rightly have A true and B false.
+      Suppose C is true.
+        With A and C true, B's claim holds, yet B is false. Contradiction!
+    Hint: C is false. Type: false C
+    """
   _ = sitting.say("false c")
-  expect sitting.say("hint") == "Hint: D is true. Type: true D"
+  expect sitting.say("hint") == """
+    You rightly have A true and B and C false.
+      Suppose D is false.
+        With A true and C false, D's claim holds, yet D is false. Contradiction!
+    Hint: D is true. Type: true D
+    """
   _ = sitting.say("true d")
   expect sitting.say("hint") == "There's nothing left to change. Type check."
   expect sitting.say("check").contains("You win, with 1 check and 4 hints!")
@@ -330,4 +340,43 @@ test "circles isn't a check, and works on a solved table" {
   var sitting = played(1, 1, ["turn A", "label FFFT", "circles"])
   expect sitting.say("check").contains("You win, with 1 check and no hints!")
   expect sitting.say("circles") == "A, B, C and D, as dealt: broken."
+}
+
+test "only a hint about a label gives a reason, and A's starts from no labels" {
+  var sitting = played(1, 1, [])
+  expect sitting.say("hint") == "Hint: A has to be turned. Type: turn A"
+  _ = sitting.say("turn A")
+  expect sitting.say("hint") == """
+      Suppose A is true.
+        A is true, so its claim holds. That makes C and D false.
+        With D false, C's claim holds, yet C is false. Contradiction!
+    Hint: A is false. Type: false A
+    """
+  for line in ["false A", "true B"] { _ = sitting.say(line) }
+  expect sitting.say("hint") == """
+    You rightly have A false.
+      Suppose B is true.
+        With A false, B's claim fails, yet B is true. Contradiction!
+    Hint: B is false. Type: false B
+    """
+  for line in ["label FFFT", "hint"] { _ = sitting.say(line) }
+  expect sitting.say("check").contains("You win, with 1 check and 3 hints!")
+}
+
+test "a reason may use any upward face, but no later card's label" {
+  var sitting = played(3, 42, ["turn B F"])
+  expect sitting.say("hint") == """
+      Suppose A is true.
+        A is true, so its claim holds. That makes C and E false.
+        E is false, so its claim fails. That makes B, D and F true.
+        With B, D and F true, D's claim fails, yet D is true. Contradiction!
+    Hint: A is false. Type: false A
+    """
+  _ = sitting.say("label FFTFTT")
+  expect sitting.say("hint") == """
+    You rightly have C true and A and B false.
+      Suppose D is false.
+        With C true and D false, B's claim holds, yet B is false. Contradiction!
+    Hint: D is true. Type: true D
+    """
 }

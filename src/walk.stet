@@ -1,8 +1,7 @@
-// Builds the argument that shows why a circle of cards can't be labeled.
+// Builds the argument that shows why a circle of cards can't be labeled, at all or as supposed.
 part walk_proofs
 
 import ./cards { CardSet, Labels, Layout, Seat, are_right, holds, is_right, max_cards, speaks_of }
-import ./paradox { is_contradiction }
 
 // The labels that an argument has supposed or deduced so far.
 pub data Known { trues: CardSet = CardSet {}, falses: CardSet = CardSet {} }
@@ -126,10 +125,23 @@ pub proof fn sound_walk_refutes(
   claim not are_right(layout, circle, labels)
 }
 
-// Returns a walk of the fewest steps.
-pub fn through(layout: Layout, circle: CardSet) -> Walk {
-  proved require is_contradiction(layout, circle)
-  claim is_sound(result, layout, circle, Known {})
+// No labeling that fits what's known is right for all of these cards.
+pub spec fn is_ruled_out(layout: Layout, circle: CardSet, known: Known) -> Bool {
+  every labels: Labels {
+    if known.allows(labels) { not are_right(layout, circle, labels) }
+  }
+}
+
+// The card's other label can be supposed, and then no labeling of the table works.
+pub spec fn is_forced(layout: Layout, known: Known, card: Seat, label: Bool) -> Bool {
+  other = known.supposing(card, not label)
+  is_coherent(other) and is_ruled_out(layout, layout.everyone(), other)
+}
+
+// Returns a walk of the fewest steps from what's known.
+pub fn through(layout: Layout, circle: CardSet, known: Known = Known {}) -> Walk {
+  proved require is_ruled_out(layout, circle, known) and is_coherent(known)
+  claim is_sound(result, layout, circle, known)
   claim step_count(result) <= max_steps(max_cards)
 
   // Every contradiction gets its walk. Each level of the recursion settles at least one card.
@@ -137,12 +149,12 @@ pub fn through(layout: Layout, circle: CardSet) -> Walk {
   claim never panics except ["deep recursion"]
 
   var found = Map<Known, Walk>()
-  shortest(layout, circle, Known {}, edit found)
+  shortest(layout, circle, known, edit found)
 }
 
 // `found` keeps the answer for each state of knowledge, of which there are at most 3 to the 8th.
 fn shortest(layout: Layout, circle: CardSet, known: Known, edit found: Map<Known, Walk>) -> Walk {
-  proved require is_contradiction(layout, circle) and is_coherent(known)
+  proved require is_ruled_out(layout, circle, known) and is_coherent(known)
   proved require every start, walk in found { is_answer(walk, layout, circle, start) }
   claim every start, walk in found { is_answer(walk, layout, circle, start) }
   claim is_answer(result, layout, circle, known)

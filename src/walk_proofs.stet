@@ -4,7 +4,7 @@ part of walk
 pub spec fn unknown_count(known: Known) -> Int { max_cards - known.cards().size() }
 
 // No card is known to be both true and false.
-spec fn is_coherent(known: Known) -> Bool { known.trues.within(known.falses).is_empty() }
+pub spec fn is_coherent(known: Known) -> Bool { known.trues.within(known.falses).is_empty() }
 
 spec fn extends(after: Known, known: Known) -> Bool {
   known.trues.without(after.trues).is_empty() and known.falses.without(after.falses).is_empty()
@@ -102,7 +102,7 @@ proof fn something_is_unknown(
   mentioned: CardSet,
   candidates: [Seat],
 ) {
-  require is_contradiction(layout, circle)
+  require is_ruled_out(layout, circle, known)
   require every card in 0..layout.cards.size {
     if circle.has(card) { is_passed_over(layout, card, known, mentioned) }
   }

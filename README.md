@@ -28,7 +28,14 @@ It then walks through the smallest circle of claims that makes this a paradox:
       Suppose instead that A is false.
         ...
 
-To win this one, type `turn A`, `label FFFT` and `check`, each on its own line.
+To win this one, type `turn A`, `label FFFT` and `check`, each on its own line. Or reason it out:
+after `turn A`, `suppose A false` prints this, and then `keep` and `check` win.
+
+    Supposing A false:
+      With A false, B's claim fails, so B is false.
+      With A and B false, D's claim holds, so D is true.
+      With D true, C's claim fails, so C is false.
+    Every card agrees. Type keep to use these labels.
 
 | Type | To |
 |-|-|

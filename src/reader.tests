@@ -1,7 +1,10 @@
 // A player who knows only the English that the real main prints. It shares no logic with the game,
 // so it checks that the words mean what the game takes them to mean.
+import random
 import server/scenarios { HostProcess, becomes_true, start_command }
 import ./main
+
+const turn_limits = [1, 1, 2, 2, 3]  // for each level
 
 // In this file, a labeling or a choice of cards is an Int with bit 0 for card A.
 fn has(mask: Int, card: Int) -> Bool { (mask >> card) & 1 == 1 }
@@ -235,13 +238,16 @@ fn Screen.check_labels(self, reply: [Text], labels: Int) {
 }
 
 // Puts broken lines back together, as a reader's eye does. A row that's indented two further than
-// the line above carries it on, unless that line opens a supposition or a list.
+// the line above carries it on, unless that line opens a supposition, a list or a reason.
 fn lines_in(rows: [Str]) -> List<Text> {
   var lines = List<Text>()
   for row in rows {
     expect row.size <= 80
     if edit lines.get(lines.size - 1) is some(above) {
-      opens = above.is_empty() or above.trim().starts_with("Suppose") or above.ends_with(":")
+      opens = above.is_empty()
+        or above.trim().starts_with("Suppose")
+        or above.ends_with(":")
+        or above.starts_with("You rightly have")
       if not opens and indent_of(row) == indent_of(above) + 2 {
         above.add(" {row.trim_start()}")
         continue
@@ -337,10 +343,224 @@ test "read as English, every layout is judged and explained rightly, and one win
     start = greeting.find_where(line => line.starts_with("Paradox!")) else panic("no paradox")
     opening.check_paradox(greeting[start..greeting.size - 2])
 
-    [(choice, labels)] = terminal.explore(opening, [1, 1, 2, 2, 3][level - 1])
+    [(choice, labels)] = terminal.explore(opening, turn_limits[level - 1])
       else panic("there isn't just one way to win")
     screen = read_screen(terminal.lay_out(opening, choice))
     reply = terminal.try_labels(screen, labels)
     expect reply[0] == "The table agrees with itself." and reply[1].starts_with("You win")
+  })
+}
+
+// Returns the cards that have the same label in all of these labelings.
+fn Screen.known(self, left: [Int]) -> List<Int> {
+  @everyone().filter(card => left.all(labels => has(labels, card) == has(left[0], card)))
+}
+
+// Returns a phrase such as "A and C true and D false".
+fn phrase_for(group: [Int], labels: Int) -> Text {
+  parts = [true, false].filter_map(label => {
+    alike = group.filter(card => has(labels, card) == label)
+    if alike.is_empty() { none } else { "{listed(alike)} {label}" }
+  })
+
+  parts.join(" and ")
+}
+
+fn Screen.subjects(self, card: Int) -> List<Int> {
+  sentence = @upward[card]
+  color = words_of(sentence).first_where(word => @colors.has(word)) else return cards_in(sentence)
+  @cards_of_color(color)
+}
+
+// A line of an argument, and the labelings that it leaves. A contradiction leaves none.
+data Thought { line: Text, left: List<Int> }
+
+fn claim_words(truth: Bool) -> Str {
+  if truth { "claim holds" } else { "claim fails" }
+}
+
+// Returns what this card teaches, if anything.
+fn Screen.think(self, card: Int, left: [Int]) -> Thought? {
+  truth = @meaning(card, left)
+  var right = List<Int>()
+  for index, labels in left {
+    if truth[index] == has(labels, card) { right.push(labels) }
+  }
+
+  name = letter(card)
+  known = @known(left)
+  grounds = @subjects(card).filter(subject => known.has(subject))
+  given = if grounds.is_empty() { "" } else { "With {phrase_for(grounds, left[0])}, " }
+  settled = "{given}{name}'s {claim_words(truth[0])}"
+  if not known.has(card) {
+    if truth.has(not truth[0]) { return none }
+    return Thought { line: "{settled}, so {name} is {truth[0]}.", left: right }
+  }
+
+  label = has(left[0], card)
+  if right.is_empty() {
+    return Thought { line: "{settled}, yet {name} is {label}. Contradiction!", left: [] }
+  }
+
+  learned = phrase_for(@known(right).filter(other => not known.has(other)), right[0])
+  if learned.is_empty() { return none }
+  others = phrase_for(grounds.filter(other => other != card), left[0])
+  lead = if others.is_empty() { "That" } else { "With {others}, that" }
+  line = "{name} is {label}, so its {claim_words(label)}. {lead} makes {learned}."
+  Thought { line, left: fitting(left, learned) }
+}
+
+fn Screen.thoughts(self, left: [Int]) -> List<Thought> {
+  @everyone().filter_map(card => @think(card, left))
+}
+
+// Returns the reply that a supposition should get, and the labelings that it leaves.
+fn Screen.suppose(self, given: Str) -> (List<Text>, List<Int>) {
+  var lines: List<Text> = ["Supposing {given}:"], left = fitting(@labelings(), given)
+  while not left.is_empty() {
+    thoughts = @thoughts(left)
+    next = thoughts.first_where(thought => thought.left.is_empty()) else thoughts.first() else break
+    lines.push("  {next.line}")
+    left = next.left
+  }
+
+  if left.is_empty() { return (lines + ["These faces don't allow that."], left) }
+  if left.size == 1 {
+    return (lines + ["Every card agrees. Type keep to use these labels."], left)
+  }
+
+  open = @everyone().filter(card => not @known(left).has(card))
+  (lines + ["Nothing more follows directly. Still open: {listed(open)}."], left)
+}
+
+// Supposes these labels and keeps what follows, and returns the labelings that are left.
+fn Terminal.try_supposing(edit self, edit screen: Screen, given: Str) -> List<Int> {
+  (lines, left) = screen.suppose(given)
+  expect @type_in("suppose {given}") == lines
+  kept = @type_in("keep")
+  if left.is_empty() {
+    expect kept == ["Nothing to keep. Try: suppose A true"]
+  } else {
+    for card in screen.known(left) { screen.labels[card] = "{has(left[0], card)}" }
+    expect read_screen(kept) == screen
+  }
+
+  left
+}
+
+// Returns each choice of cards that may be turned at this level.
+fn Screen.choices(self, level: Int) -> List<Int> {
+  turn_limit = turn_limits[level - 1]
+  @labelings().filter(choice => @everyone().count(card => has(choice, card)) <= turn_limit)
+}
+
+test "read as English, suppositions are followed and kept rightly on every layout" with scenarios {
+  set_time_limit(120s)
+  level = each(1..=5)
+  number = each(0..2)
+  scenarios.run(main.main, autostart: false, () => {
+    var terminal = Terminal { game: start_command("--level {level} --deal {number}") }
+    opening = read_screen(terminal.read())
+    everyone = opening.everyone()
+    var rng = random.new(number)
+    for choice in opening.choices(level) {
+      var screen = read_screen(terminal.lay_out(opening, choice))
+      solutions = screen.working(everyone)
+      for card in everyone {
+        several = phrase_for(rng.sample(everyone, card + 1).sorted(), rng.below(256))
+        for given in ["{letter(card)} true", "{letter(card)} false", several] {
+          left = terminal.try_supposing(edit screen, given)
+          expect fitting(solutions, given).all(labels => left.has(labels))
+          if left.size == 1 { expect left == solutions }
+        }
+      }
+    }
+  })
+}
+
+fn indented(lines: [Text]) -> List<Text> { lines.map(line => "  {line}") }
+
+// Returns the shortest walk that rules out these labelings. A tie goes to a deduction before a
+// supposition, and then to the earlier card.
+fn Screen.refute(self, left: List<Int>, edit found: Map<List<Int>, List<Text>>) -> List<Text> {
+  if left.is_empty() { return [] }
+  if found.get(left) is some(walk) { return walk }
+
+  var walks = List<List<Text>>()
+  for thought in @thoughts(left) {
+    walks.push([thought.line] + @refute(thought.left, edit found))
+  }
+
+  known = @known(left)
+  for name in @everyone().filter(card => not known.has(card)).map(letter) {
+    var walk: List<Text> = ["Suppose {name} is true."]
+    walk += indented(@refute(fitting(left, "{name} true"), edit found))
+    walk.push("Suppose instead that {name} is false.")
+    walks.push(walk + indented(@refute(fitting(left, "{name} false"), edit found)))
+  }
+
+  best = walks.min_by(walk => walk.size) else panic("these labels work")
+  found[left] = best
+  best
+}
+
+test "read as English, each label's hint gives the shortest reason" with scenarios {
+  set_time_limit(120s)
+  level = each(1..=5)
+  number = each(0..12)  // At each level, one of these has a reason that branches.
+  scenarios.run(main.main, autostart: false, () => {
+    var terminal = Terminal { game: start_command("--level {level} --deal {number}") }
+    var screen = read_screen(terminal.read())
+    while terminal.type_in("hint")[0].cut_text("Type: ") is (_, some(turn)) {
+      screen = read_screen(terminal.type_in(turn))
+    }
+
+    everyone = screen.everyone()
+    [solution] = screen.working(everyone) else panic("there isn't just one way to win")
+    for card in everyone {
+      (name, label) = (letter(card), has(solution, card))
+      earlier = phrase_for(everyone[..card], solution)
+      left = fitting(screen.labelings(), "{earlier} {name} {not label}")
+      var expected = List<Text>(), found = Map<List<Int>, List<Text>>()
+      if card > 0 { expected.push("You rightly have {earlier}.") }
+      expected.push("  Suppose {name} is {not label}.")
+      expected += indented(indented(screen.refute(left, edit found)))
+      expected.push("Hint: {name} is {label}. Type: {label} {name}")
+      expect terminal.type_in("hint") == expected
+      _ = terminal.type_in("{label} {name}")
+    }
+  })
+}
+
+// Returns the line for a circle that was shown on this screen, now that the table is as `now`.
+fn Screen.circle_line(self, cited: [Int], now: Screen) -> Text {
+  turned = cited.filter(card => @turned[card])
+  faces = if turned.is_empty() { "as dealt" } else { "with {listed(turned)} turned" }
+  is_standing = cited.all(card => now.upward[card] == @upward[card])
+  "{listed(cited)}, {faces}: {if is_standing { "standing" } else { "broken" }}."
+}
+
+test "read as English, circles lists what was shown, and only stands in a paradox" with scenarios {
+  set_time_limit(120s)
+  level = each(1..=5)
+  number = each(0..4)
+  scenarios.run(main.main, autostart: false, () => {
+    var terminal = Terminal { game: start_command("--level {level} --deal {number}") }
+    greeting = terminal.read()
+    opening = read_screen(greeting)
+    first = greeting.first_where(line => line.starts_with("Paradox!")) else panic("no paradox")
+    var shown: List<(Screen, List<Int>)> = [(opening, cards_in(first))]
+    for choice in opening.choices(level).reversed() {
+      screen = read_screen(terminal.lay_out(opening, choice))
+      verdict = terminal.type_in("check")[0]
+      if verdict.starts_with("Paradox!") { shown.push((screen, cards_in(verdict))) }
+
+      var expected = List<Text>()
+      for (then, cited) in shown { expected.push_unique(then.circle_line(cited, screen)) }
+      expect terminal.type_in("circles") == expected
+      if expected.any(line => line.ends_with("standing.")) {
+        expect screen.working(screen.everyone()).is_empty()
+      }
+    }
   })
 }

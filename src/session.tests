@@ -380,3 +380,7 @@ test "a reason may use any upward face, but no later card's label" {
     Hint: D is true. Type: true D
     """
 }
+
+test "the help lists suppose, keep and circles" {
+  expect ring_session().say("help").contains("\n{each("suppose", "keep", "circles")} ")
+}

@@ -14,9 +14,17 @@ expect_text 'Paradox! A, B, C and D'
 expect_text 'No paradox now!'
 expect_text 'Goodbye.'
 
-# The README's example.
+# The README's examples.
 printf 'turn a\nlabel ffft\ncheck\n' | "$PROGRAM" --deal 1 > out
 expect_text 'You win, with 1 check and no hints!'
+
+printf 'turn a\nsuppose a false\nkeep\ncheck\ncircles\n' | "$PROGRAM" --deal 1 > out
+expect_text 'You win, with 1 check, 1 supposition and no hints!'
+expect_text 'A, B, C and D, as dealt: broken.'
+
+# The largest search for a reason is A's at level 5.
+printf 'turn d e f\nhint\n' | "$PROGRAM" --level 5 --deal 234 > out
+expect_text 'Hint: A is true.'
 
 # The dealer searches at random, so see that it finishes for many deals, and at the largest number.
 for level in 1 2 3 4 5; do
@@ -27,3 +35,6 @@ done | "$PROGRAM" > out
 # A line has no limit on its length.
 { printf 'turn '; head -c 10000000 /dev/zero | tr '\0' a; echo; } | "$PROGRAM" > out
 expect_text 'Cards turned: 1 of 1.'
+{ printf 'suppose '; yes 'a c are true b false' | head -n 500000 | tr '\n' ' '; echo; } |
+  "$PROGRAM" > out
+expect_text 'Supposing A and C true and B false:'

@@ -221,11 +221,31 @@ pub fn Game.hint(self) -> Hint {
   if repair.turned.without(@turned).seats().first() is some(seat) { return :turn(seat) }
   for seat in 0..@deal.cards.size {
     label = repair.labels.has(seat)
-    if @label_of(seat) != label { return :label(seat, label) }
+    if @label_of(seat) != label {
+      proof repair_is_forced(self, seat)
+      return :label(seat, label)
+    }
   }
 
   proof repair_wins(self)
   :check
+}
+
+// On the repair's faces, each card has to have the repair's label.
+proof fn repair_is_forced(game: Game, seat: Seat) {
+  spec label = game.deal.repair.labels.has(seat)
+  spec layout = game.layout()
+
+  require game.turned == game.deal.repair.turned, seat < game.deal.cards.size
+
+  claim is_forced(layout, game.labels_before(seat), seat, label)
+
+  prove every labels: Labels {
+    if cards.are_right(layout, layout.everyone(), labels) { labels.has(seat) == label }
+  } by {
+    prove is_consistent(layout, labels)
+    prove labels.within(layout.everyone()) == game.deal.repair.labels
+  }
 }
 
 // A table that's turned and labeled as the repair has it is won.

@@ -1,6 +1,9 @@
 // Follows the labels that the player supposes, as far as they lead with no further supposition.
-import ./cards { Labels, Layout, Seat, is_consistent, is_self_contained }
-import ./walk { Known, cannot_be_right, consequences, follows, is_easy_to_read, is_one_thought }
+import ./cards { Labels, Layout, Seat, is_consistent, is_right, is_self_contained }
+import ./walk {
+  Known, cannot_be_right, consequences, extends, follows, is_coherent, is_easy_to_read,
+  is_one_thought,
+}
 
 // The card's sentence settles more labels.
 pub data Step { card: Seat, before: Known, after: Known }
@@ -14,7 +17,7 @@ pub data Supposition {
 
 pub fn follow(layout: Layout, given: Known) -> Supposition {
   proved require is_self_contained(layout.cards) and is_on_table(layout, given)
-  claim result.given == given
+  claim result.given == given and extends(result.known, given)
 
   // It never rules out a labeling that works and fits what was supposed.
   claim every labels: Labels {
@@ -31,19 +34,31 @@ pub fn follow(layout: Layout, given: Known) -> Supposition {
 
   var known = given, steps = List<Step>()
   loop {
+    invariant is_on_table(layout, known) and extends(known, given)
+    invariant every step in steps { is_sound(step, layout) }
+    invariant every labels: Labels {
+      if given.allows(labels) and is_consistent(layout, labels) { known.allows(labels) }
+    }
+
     decreases walk.unknown_count(known)
 
     if first_clash(layout, known) is some(card) {
       return Supposition { given, steps, known, clash: card }
     }
 
+    proof no_clash_can_be_kept(layout, known)
     step = first_step(layout, known) else return Supposition { given, steps, known, clash: none }
+    proof walk.learning_shrinks(known, step.after)
+    proof step_stays_on_table(layout, step)
     steps.push(step)
     known = step.after
   }
 }
 
 fn first_clash(layout: Layout, known: Known) -> Seat? {
+  claim if result is some(card) { is_clash(layout, card, known) }
+  claim every card in 0..(result else layout.cards.size) { not is_clash(layout, card, known) }
+
   for card in 0..layout.cards.size {
     if known.cards().has(card) and consequences(layout, card, known) is none { return card }
   }
@@ -52,9 +67,12 @@ fn first_clash(layout: Layout, known: Known) -> Seat? {
 }
 
 fn first_step(layout: Layout, known: Known) -> Step? {
+  claim if result is some(step) { step.before == known and is_sound(step, layout) }
+
   for card in 0..layout.cards.size {
     if not is_easy_to_read(layout, card, known) { continue }
     if consequences(layout, card, known) is some(after) and after != known {
+      proof walk.easy_step_is_one_thought(layout, card, known, after)
       return Step { card, before: known, after }
     }
   }
@@ -63,7 +81,9 @@ fn first_step(layout: Layout, known: Known) -> Step? {
 }
 
 spec fn is_sound(step: Step, layout: Layout) -> Bool {
-  follows(layout, step.card, step.before, step.after)
+  step.card < layout.cards.size
+    and not cannot_be_right(layout, step.card, step.before)
+    and follows(layout, step.card, step.before, step.after)
     and is_one_thought(layout, step.card, step.before, step.after)
 }
 
@@ -81,4 +101,38 @@ pub spec fn can_be_kept(layout: Layout, known: Known) -> Bool {
     and if layout.everyone().without(known.cards()).is_empty() {
       is_consistent(layout, known.trues)
     }
+}
+
+// Labels that are right for the card are still right with every empty seat false, and with every
+// one true. So the step can't learn about any of them.
+proof fn step_stays_on_table(layout: Layout, step: Step) {
+  require is_self_contained(layout.cards), is_on_table(layout, step.before), is_sound(step, layout)
+  claim is_on_table(layout, step.after)
+
+  prove every labels: Labels {
+    if step.before.allows(labels) and is_right(layout, step.card, labels) {
+      is_on_table(layout, step.after)
+    }
+  } by {
+    spec fewest = labels.within(layout.everyone())
+    spec most = Labels { bits: labels.bits | ~layout.everyone().bits }
+    cards.empty_seats_do_not_matter(layout, labels)
+    cards.empty_seats_do_not_matter(layout, most)
+    prove most.within(layout.everyone()) == fewest
+    prove step.before.allows(fewest) and is_right(layout, step.card, fewest)
+    prove step.before.allows(most) and is_right(layout, step.card, most)
+    prove step.after.allows(fewest) and step.after.allows(most)
+  }
+}
+
+proof fn no_clash_can_be_kept(layout: Layout, known: Known) {
+  require is_self_contained(layout.cards), is_on_table(layout, known)
+  require every card in 0..layout.cards.size { not is_clash(layout, card, known) }
+  claim can_be_kept(layout, known)
+
+  if layout.everyone().without(known.cards()).is_empty() {
+    prove every card in 0..layout.cards.size { is_right(layout, card, known.trues) } by {
+      walk.settled_card_is_right(layout, card, known, layout.everyone())
+    }
+  }
 }

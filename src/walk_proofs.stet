@@ -6,7 +6,7 @@ pub spec fn unknown_count(known: Known) -> Int { max_cards - known.cards().size(
 // No card is known to be both true and false.
 pub spec fn is_coherent(known: Known) -> Bool { known.trues.within(known.falses).is_empty() }
 
-spec fn extends(after: Known, known: Known) -> Bool {
+pub spec fn extends(after: Known, known: Known) -> Bool {
   known.trues.without(after.trues).is_empty() and known.falses.without(after.falses).is_empty()
 }
 
@@ -16,7 +16,7 @@ spec fn is_answer(walk: Walk, layout: Layout, circle: CardSet, known: Known) -> 
 }
 
 // Each step leaves fewer cards unknown.
-proof fn learning_shrinks(known: Known, after: Known) {
+pub proof fn learning_shrinks(known: Known, after: Known) {
   require is_coherent(known), is_coherent(after), extends(after, known), after != known
   claim 0 <= unknown_count(after) < unknown_count(known) <= max_cards
   claim 2 + 2 * max_steps(unknown_count(after)) <= max_steps(unknown_count(known))
@@ -72,7 +72,7 @@ proof fn settled_card_cannot_clash(layout: Layout, card: Seat, known: Known) {
 
 // Such a card is right with every other unknown card false, and with every one true. So the step
 // can't learn about any of them.
-proof fn easy_step_is_one_thought(layout: Layout, card: Seat, known: Known, after: Known) {
+pub proof fn easy_step_is_one_thought(layout: Layout, card: Seat, known: Known, after: Known) {
   require is_coherent(known), is_easy(layout, card, known), follows(layout, card, known, after)
   require is_coherent(after), extends(after, known), after != known
   claim is_one_thought(layout, card, known, after)
@@ -102,7 +102,7 @@ proof fn something_is_unknown(
   mentioned: CardSet,
   candidates: [Seat],
 ) {
-  require is_ruled_out(layout, circle, known)
+  require is_ruled_out(layout, circle, known), is_coherent(known)
   require every card in 0..layout.cards.size {
     if circle.has(card) { is_passed_over(layout, card, known, mentioned) }
   }
@@ -122,7 +122,7 @@ proof fn something_is_unknown(
   }
 }
 
-proof fn settled_card_is_right(layout: Layout, card: Seat, known: Known, mentioned: CardSet) {
+pub proof fn settled_card_is_right(layout: Layout, card: Seat, known: Known, mentioned: CardSet) {
   require is_passed_over(layout, card, known, mentioned), known.cards().has(card)
   require every seat in 0..max_cards {
     if mentioned.has(seat) { known.cards().has(seat) }

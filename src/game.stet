@@ -131,6 +131,12 @@ pub fn Game.suppose(edit self, given: Known) -> Supposition {
 // Puts the latest supposition's labels on their cards.
 pub fn Game.keep(edit self) {
   claim fails == (@to_keep is none)
+  claim if fails { self == old self } else { @deal == old @deal and @turned == old @turned }
+  claim if @to_keep is some(known) {
+    every seat in 0..max_cards {
+      @label_of(seat) == (known.label_of(seat) else (old self).label_of(seat))
+    }
+  }
 
   known = @to_keep else fail Refusal.nothing_to_keep
   @labeled = @labeled.union(known.cards())

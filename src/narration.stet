@@ -49,7 +49,7 @@ pub fn tell_supposition(layout: Layout, supposed: Supposition) -> List<Text> {
     lines.push("  {deduction(layout, step.card, step.before, step.after)}")
   }
 
-  open = layout.everyone().without(supposed.known.cards())
+  open = supposed.open_cards(layout)
   if supposed.clash is some(card) {
     lines + ["  {clash(layout, card, supposed.known)}", "These faces don't allow that."]
   } else if open.is_empty() {

@@ -6,6 +6,7 @@ import ./dealer { DealId, last_level }
 import ./game { Game, Refusal, is_won }
 import ./narration
 import ./paradox { is_paradox }
+import ./supposition
 import ./walk { Known }
 import ./wording { letter, names }
 
@@ -93,6 +94,30 @@ pub fn Session.respond(edit self, command: Command, fresh_number: u32) -> List<T
   // Looking at the table, or asking about it, leaves it as it is.
   claim if command is :check | :hint { @id == old @id and @game == old @game }
   claim if command is :circles | :show | :help | :quit { self == old self }
+
+  // A supposition that's accepted is counted, and changes only what there is to keep.
+  claim if command is :suppose(given) {
+    if old @is_solved or not are_on_table(old @game, given.cards()) {
+      self == old self
+    } else {
+      supposed = supposition.follow(old @game.layout(), given)
+      self == Session { ..old self, game: @game, suppositions: @suppositions }
+        and @suppositions == old @suppositions + 1
+        and is_after(old @game, command, @game)
+        and @game.to_keep == (if supposed.clash is none { supposed.known } else { none })
+        and result == narration.tell_supposition(@game.layout(), supposed)
+    }
+  }
+
+  // Within a deal, only a check's paradox joins the circles: at the end, and only if it's new.
+  claim if command is not :new(_, _) | :next {
+    if command is :check and @game.verdict() is :paradox(cited) {
+      shown = Circle.of(@game.layout(), cited)
+      @circles == if (old @circles).has(shown) { old @circles } else { old @circles + [shown] }
+    } else {
+      @circles == old @circles
+    }
+  }
 
   // An accepted turn or reset leaves nothing to keep. Otherwise only a supposition or a new deal
   // changes what there is.
@@ -255,6 +280,34 @@ pub fn can_still_be_won(take sitting: Session) -> Bool {
   sitting.is_solved
 }
 
+// After "Every card agrees", keep and check win. This too is only here to be proved.
+pub fn agreement_wins(take sitting: Session, given: Known) -> Bool {
+  proved require not sitting.is_solved
+  proved require given.cards().without(sitting.game.layout().everyone()).is_empty()
+  claim result
+
+  layout = sitting.game.layout()
+  supposed = supposition.follow(layout, given)
+  if supposed.clash is not none or not supposed.open_cards(layout).is_empty() { return true }
+  prove are_on_table(sitting.game, given.cards())
+  _ = sitting.respond(:suppose(given), 0)
+  prove sitting.game.to_keep == supposed.known and sitting.game.deal.cards == layout.cards
+  spec before = sitting.game
+  _ = sitting.respond(:keep, 0)
+  proof keeping_every_label_wins(before, supposed.known, sitting.game)
+  _ = sitting.respond(:check, 0)
+  sitting.is_solved
+}
+
+proof fn keeping_every_label_wins(before: Game, known: Known, after: Game) {
+  require before.to_keep == known, is_after(before, :keep, after)
+  require before.layout().everyone().without(known.cards()).is_empty()
+  claim is_won(after)
+
+  cards.same_cards_are_equal(after.turned, before.turned)
+  cards.same_cards_are_equal(after.labels, known.trues)
+}
+
 // While any listed circle is standing, the table is a paradox.
 pub proof fn standing_means_paradox(sitting: Session) {
   spec layout = sitting.game.layout()
@@ -265,7 +318,8 @@ pub proof fn standing_means_paradox(sitting: Session) {
 
 // The rest of this file says what the commands do, in the terms that the claims use.
 
-// The session is at this id, with nothing turned, labeled, supposed or counted.
+// The session is at this id, with nothing turned, labeled, supposed or counted, and only the
+// opening's circle listed.
 pub spec fn is_fresh(sitting: Session, id: DealId) -> Bool {
   sitting.id == id
     and not sitting.is_solved
@@ -275,6 +329,8 @@ pub spec fn is_fresh(sitting: Session, id: DealId) -> Bool {
     and sitting.game.turned.is_empty()
     and sitting.game.labeled.is_empty()
     and sitting.game.to_keep is none
+    and sitting.game.verdict() is :paradox(cited)
+    and sitting.circles == [Circle { cited, turned: CardSet {} }]
 }
 
 pub spec fn is_move(command: Command) -> Bool {

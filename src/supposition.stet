@@ -1,5 +1,5 @@
 // Follows the labels that the player supposes, as far as they lead with no further supposition.
-import ./cards { Labels, Layout, Seat, is_consistent, is_right, is_self_contained }
+import ./cards { CardSet, Labels, Layout, Seat, is_consistent, is_right, is_self_contained }
 import ./walk {
   Known, cannot_be_right, consequences, extends, follows, is_coherent, is_easy_to_read,
   is_one_thought,
@@ -13,6 +13,10 @@ pub data Supposition {
   steps: List<Step>,
   known: Known,  // the labels that were given or deduced
   clash: Seat?,  // the card that then can't be right, if there is one
+}
+
+pub fn Supposition.open_cards(self, layout: Layout) -> CardSet {
+  layout.everyone().without(@known.cards())
 }
 
 pub fn follow(layout: Layout, given: Known) -> Supposition {

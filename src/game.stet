@@ -250,7 +250,6 @@ proof fn repair_is_forced(game: Game, seat: Seat) {
     if cards.are_right(layout, layout.everyone(), labels) { labels.has(seat) == label }
   } by {
     prove is_consistent(layout, labels)
-    prove labels.within(layout.everyone()) == game.deal.repair.labels
   }
 }
 

@@ -289,9 +289,7 @@ pub fn agreement_wins(take sitting: Session, given: Known) -> Bool {
   layout = sitting.game.layout()
   supposed = supposition.follow(layout, given)
   if supposed.clash is not none or not supposed.open_cards(layout).is_empty() { return true }
-  prove are_on_table(sitting.game, given.cards())
   _ = sitting.respond(:suppose(given), 0)
-  prove sitting.game.to_keep == supposed.known and sitting.game.deal.cards == layout.cards
   spec before = sitting.game
   _ = sitting.respond(:keep, 0)
   proof keeping_every_label_wins(before, supposed.known, sitting.game)

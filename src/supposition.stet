@@ -39,7 +39,8 @@ pub fn follow(layout: Layout, given: Known) -> Supposition {
   var known = given, steps = List<Step>()
   loop {
     invariant is_on_table(layout, known) and extends(known, given)
-    invariant every step in steps { is_sound(step, layout) }
+
+    // No step has lost a labeling that works.
     invariant every labels: Labels {
       if given.allows(labels) and is_consistent(layout, labels) { known.allows(labels) }
     }
@@ -121,7 +122,7 @@ proof fn step_stays_on_table(layout: Layout, step: Step) {
     spec fewest = labels.within(layout.everyone())
     spec most = Labels { bits: labels.bits | ~layout.everyone().bits }
     cards.empty_seats_do_not_matter(layout, labels)
-    cards.empty_seats_do_not_matter(layout, most)
+    cards.empty_seats_do_not_matter(layout, most)  // This carries it from `fewest` to `most`.
     prove most.within(layout.everyone()) == fewest
     prove step.before.allows(fewest) and is_right(layout, step.card, fewest)
     prove step.before.allows(most) and is_right(layout, step.card, most)

@@ -71,29 +71,47 @@ They say nothing of a call that crashes or never ends, except where that's state
   cards that they name, `label` sets every label and turns nothing, and `reset` puts every card back
   with no label.
 - A move is refused just when the deal is solved, it names a card that isn't on the table, it goes
-  over the limit, or `label` has the wrong number of marks. A refused move changes nothing.
-- `check`, `hint`, `show` and `help` leave the cards and labels alone. Only `new` and `next` change
-  a solved table. They start afresh with the dealer's cards for that level and number.
+  over the limit, `label` has the wrong number of marks, or `keep` has nothing to keep. A refused
+  move changes nothing.
+- `suppose`, `circles`, `check`, `hint`, `show` and `help` leave the cards and labels alone. Only
+  `new` and `next` change a solved table. They start afresh with the dealer's cards for that level
+  and number.
 - There are no dead ends. Whatever has been played, one `turn`, one `label` and a `check` can win.
 - A hint is a move that's allowed, and that sets one card as the deal's solution has it. It only
   says to check if that would win.
+- A hint about a label always gets its reason. The earlier cards are labeled as the solution has
+  them, and no labeling works with those labels and the one that the reason supposes. Its walk has
+  the same guarantees as a paradox's.
+- A supposition never rules out a labeling that works and fits what was supposed. Its steps are of
+  the two kinds that a walk deduces by, and a contradiction is at a card whose label is known and
+  can't be right. An accepted supposition is counted, and a refused one changes nothing.
+- `keep` puts the latest supposition's labels on their cards, and changes no other card. There's
+  nothing to keep in a fresh deal, or after a contradiction or an accepted `turn` or `reset`. If a
+  supposition labels every card with no contradiction, then `keep` and `check` win.
+- The list of circles starts with the opening's. Only a check adds to it, at the end, and only cards
+  and faces that aren't there yet. A circle is standing exactly when each cited card shows the face
+  that it had then. While any listed circle is standing, the table is a paradox.
 
 ## What's checked on every deal
-Every deal starts in paradox, can be repaired within its turn limit, and speaks only of cards on the
-table. The dealer searches at random, and checks all three before it deals. It's proved that no deal
-gets past that check without them, and that the check turns down no cards that have them, given a
-repair that works.
+Every deal starts in paradox, can be repaired within its turn limit, speaks only of cards on the
+table, and has just one labeling that works on its repair's faces. The dealer searches at random, and
+checks all four before it deals. It's proved that no deal gets past that check without them, and that
+the check turns down no cards that have them, given such a repair.
 
 ## What's only tested
 - Reading commands, all of the English, and printing it. A test plays 20 deals through the real
   `main`, knowing only the rows that it prints. It tries every layout, and every labeling of those
   that aren't paradoxes. It has to understand each word of a sentence, "neighbor" included, and it
   checks each quote, each line of each walk, and each list of cards.
+- The order of a supposition's steps, that each gives all that it forces, and that it only stops when
+  nothing more follows. The same test player works out the replies to `suppose` and `keep` on every
+  layout of 15 deals, to `circles` on every layout of 20, and each label's reason in 60.
 - A level and a number give the same deal from one version to the next. Deal 42 of each level is
   written out in src/dealer.tests, and test/deals.sh has checksums for the tables of 1,000 deals.
 - The dealer finishes without a crash, which usually takes under a tenth of a second at level 5.
 - A deal has exactly one solution, which takes every turn. It opens with a circle of two to four
   cards, and no paradox that you can reach in it cites more than five.
-- Typing what the hints say wins, whatever was played before, and a win counts the checks and hints
-  that were used.
-- A walk is as short as the kinds of step that it uses allow. That has only a few examples.
+- Typing what the hints say wins, whatever was played before, and a win counts the checks,
+  suppositions and hints that were used.
+- A walk is as short as the kinds of step that it uses allow. A hint's reason, ties included, is
+  compared with the test player's own search. A paradox's walk has only a few examples.

@@ -1,14 +1,17 @@
 # Notes
 
 ## Open questions about the spec
-None.
+- What should an `undo` of some cards do if it would go over the turn limit? With a limit of one,
+  `turn A`, `turn A B` and `undo A` would leave both turned. The ticket gives A its face back, but
+  rule 4 forbids that. For now the whole `undo` is refused, with the reply that such a `turn` gets.
 
 ## Rules that must always hold
 1. I win only when every card has a label, and each label equals the truth of the card's upward
    sentence under those labels. When that's so, I'm never refused the win.
 2. Every deal starts in paradox: no way of labeling it works until I turn a card.
 3. Every deal can be repaired within its turn limit.
-4. I can never have more cards turned than the limit, and a move that's refused changes nothing.
+4. I can never have more cards turned than the limit, even by an `undo`, and a move or an `undo`
+   that's refused changes nothing.
 5. The cards cited as a contradiction really can't all be labeled consistently, however the other
    cards are labeled, and no smaller group would do.
 6. Every paradox gets its walk, and each step of it follows from the steps before it.
@@ -21,6 +24,8 @@ None.
 12. While any listed circle is standing, the table is a paradox.
 13. Every hint about a label gives its reason, so only one labeling works on the faces that the hints
     lead to.
+14. A move and then `undo` leave every face and label as they were before the move.
+15. An `undo` that names cards changes no other card.
 
 ## Other rules
 - A sentence that counts a color's true cards counts the card that it's on, if that has the color.
@@ -43,7 +48,17 @@ None.
   all that it forces, and a settled sentence gives its card's label. It supposes nothing further.
 - `keep` can be repeated. There's nothing to keep before a deal's first supposition, after one that
   ended in contradiction, or after an accepted `turn` or `reset`, even if the faces end up the same.
-  A refused command leaves the supposition as it was.
+  The same goes for an `undo` that turns a card. Any other `undo`, or a refused command, leaves the
+  supposition as it was.
+- For `undo`, a move is a `turn`, `true`, `false`, `clear`, `label`, `keep` or `reset` that changed a
+  face or a label. All of a deal's moves can be taken back, and `new` and `next` forget them. An
+  `undo` isn't a move, and there's no redo.
+- `undo B D` gives those cards the faces and labels that they had before the latest move. What's left
+  of that move is still the latest, until nothing is. A named card with no part in what's left stays
+  as it is, and if none has a part, the reply names them all.
+- `undo` reports mistyped cards, a solved deal and a card that's off the table, in that order, before
+  it says that there's nothing to undo. `undo and` is a mistake in typing, and `undo ,` is `undo`.
+- An `undo` leaves the circles listed, and neither adds to the score nor takes from it.
 - `circles` lists the opening's and the checks' circles, oldest first, and the same cards with the
   same faces once. Only cited cards are named as turned. `reset` keeps the list, and a new deal
   starts it afresh. It doesn't count as a check.
@@ -51,7 +66,8 @@ None.
   any upward face, and the labels of all the earlier cards, which it lists even if it needs none.
 - Checks, suppositions and hints are unlimited. The win says how many were used, and `reset` doesn't
   clear that. A supposition counts unless it was refused, and with none they aren't mentioned.
-- A solved table can't be changed, and refuses `suppose` and `keep`, though `circles` still works.
+- A solved table can't be changed, and refuses `suppose`, `keep` and `undo`, though `circles` still
+  works.
 - `next` at level 5 deals level 5 again.
 - The end of the input ends the game, with exit code 0. Nothing is saved.
 - A wrong option or input that can't be read gives exit code 2. If output can't be written, as on a

@@ -13,6 +13,7 @@ pub type Command =
   | circles
   | hint
   | show
+  | undo
   | reset
   | new(level: Level?, number: u32?)
   | next
@@ -56,6 +57,7 @@ table bare_command(verb: Str) -> Command? {
   "circles"               => :circles
   "hint"                  => :hint
   "show"                  => :show
+  "undo"                  => :undo
   "reset"                 => :reset
   "next"                  => :next
   "help" or "?"           => :help

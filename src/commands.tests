@@ -18,6 +18,7 @@ test "each word gives its own command" {
   expect parse("circles") == :circles
   expect parse("hint") == :hint
   expect parse("show") == :show
+  expect parse("undo") == :undo
   expect parse("reset") == :reset
   expect parse("next") == :next
   expect parse(each("help", "?")) == :help

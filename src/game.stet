@@ -2,6 +2,7 @@
 import ./cards { CardSet, Labels, Layout, Seat, is_consistent, is_right, max_cards }
 import ./deal { Deal }
 import ./paradox { is_contradiction, is_paradox, is_solvable }
+import ./position { Position }
 import ./supposition { Supposition, can_be_kept }
 import ./walk { Known, is_forced }
 
@@ -10,7 +11,8 @@ pub type Game {
   pub readonly turned: CardSet = CardSet {},
   pub readonly labeled: CardSet = CardSet {},
   pub readonly labels: Labels = Labels {},
-  pub readonly to_keep: Known? = none,  // the labels that the latest supposition reached
+  pub readonly to_keep: Known? = none,     // the labels that the latest supposition reached
+  pub readonly past: List<Position> = [],  // the table before each move, oldest first
 }
   // The player never has more cards turned than the limit.
   claim @turned.size() <= @deal.turn_limit
@@ -23,7 +25,12 @@ pub type Game {
     can_be_kept(Layout { cards: @deal.cards, turned: @turned }, known)
   }
 
-pub type Refusal = not_on_table | too_many_turns | wrong_label_count | nothing_to_keep
+pub type Refusal =
+  | not_on_table
+  | too_many_turns
+  | wrong_label_count
+  | nothing_to_keep
+  | nothing_to_undo
 
 pub type Verdict =
   | won
@@ -42,6 +49,10 @@ pub fn Game.layout(self) -> Layout {
   claim result.cards == @deal.cards and result.turned == @turned
 
   Layout { cards: @deal.cards, turned: @turned }
+}
+
+pub fn Game.position(self) -> Position {
+  Position { turned: @turned, labeled: @labeled, labels: @labels }
 }
 
 pub fn Game.label_of(self, seat: Seat) -> Bool? {
@@ -63,13 +74,22 @@ fn Game.is_off_table(self, chosen: CardSet) -> Bool {
   not chosen.without(CardSet.first(@deal.cards.size)).is_empty()
 }
 
+// Every move goes through here. If it changes nothing, there's nothing to take back.
+fn Game.move_to(edit self, next: Position) {
+  if next == @position() { return }
+  @past.push(@position())
+  @turned = next.turned
+  @labeled = next.labeled
+  @labels = next.labels
+}
+
 // Turns the cards over all at once, so that turning one back pays for turning another.
 pub fn Game.turn(edit self, chosen: CardSet) {
   claim fails == (@is_off_table(chosen) or (old @turned).toggling(chosen).size() > @deal.turn_limit)
   claim if fails {
     self == old self
   } else {
-    self == Game { ..old self, turned: @turned, to_keep: none }
+    self == Game { ..old self, turned: @turned, to_keep: none, past: @past }
   }
 
   claim if succeeds {
@@ -81,8 +101,8 @@ pub fn Game.turn(edit self, chosen: CardSet) {
   if @is_off_table(chosen) { fail Refusal.not_on_table }
   turned = @turned.toggling(chosen)
   if turned.size() > @deal.turn_limit { fail Refusal.too_many_turns }
-  @turned = turned
   @to_keep = none
+  @move_to(Position { ..@position(), turned })
 }
 
 // Gives the cards this label, or takes their labels off if it's none.
@@ -96,8 +116,9 @@ pub fn Game.label(edit self, chosen: CardSet, label: Bool?) {
   }
 
   if @is_off_table(chosen) { fail Refusal.not_on_table }
-  @labeled = if label is none { @labeled.without(chosen) } else { @labeled.union(chosen) }
-  @labels = if label == true { @labels.union(chosen) } else { @labels.without(chosen) }
+  labeled = if label is none { @labeled.without(chosen) } else { @labeled.union(chosen) }
+  labels = if label == true { @labels.union(chosen) } else { @labels.without(chosen) }
+  @move_to(Position { turned: @turned, labeled, labels })
 }
 
 // Labels every card at once, starting from A.
@@ -109,8 +130,9 @@ pub fn Game.label_all(edit self, labels: [Bool]) {
   }
 
   if labels.size != @deal.cards.size { fail Refusal.wrong_label_count }
-  @labeled = CardSet.first(labels.size)
-  @labels = CardSet.of(@labeled.seats().filter(seat => labels[seat]))
+  labeled = CardSet.first(labels.size)
+  trues = CardSet.of(labeled.seats().filter(seat => labels[seat]))
+  @move_to(Position { turned: @turned, labeled, labels: trues })
 }
 
 // Follows these labels through the upward faces. The table's own labels play no part.
@@ -139,8 +161,24 @@ pub fn Game.keep(edit self) {
   }
 
   known = @to_keep else fail Refusal.nothing_to_keep
-  @labeled = @labeled.union(known.cards())
-  @labels = @labels.without(known.falses).union(known.trues)
+  labeled = @labeled.union(known.cards())
+  labels = @labels.without(known.falses).union(known.trues)
+  @move_to(Position { turned: @turned, labeled, labels })
+}
+
+// Puts the cards back as they were dealt.
+pub fn Game.reset(edit self) {
+  @to_keep = none
+  @move_to(Position {})
+}
+
+// Takes back the latest move.
+pub fn Game.undo(edit self) {
+  before = @past.pop() else fail Refusal.nothing_to_undo
+  if before.turned != @turned { @to_keep = none }
+  @turned = before.turned
+  @labeled = before.labeled
+  @labels = before.labels
 }
 
 // Every card has a label, and each label equals the truth of its sentence under those labels.

@@ -48,6 +48,7 @@ test "a solved table stays as it is" {
       "suppose a true",
       "suppose h true",
       "keep",
+      "undo",
       "reset",
       "check",
       "hint",
@@ -72,7 +73,10 @@ test "a refused move says why" {
 test "reset puts the cards back and takes the labels off" {
   var sitting = ring_session()
   for line in ["turn b", "true a", "false c", "reset"] { _ = sitting.say(line) }
-  expect sitting == ring_session()
+  dealt = ring_session().game
+  expect sitting.game.position() == dealt.position()
+  expect sitting.game.deal == dealt.deal and sitting.game.to_keep is none
+  expect Session { ..sitting, game: dealt } == ring_session()
 }
 
 test "new keeps the level unless it's given, and next stops at the last" {
@@ -383,4 +387,65 @@ test "a reason may use any upward face, but no later card's label" {
 
 test "the help lists suppose, keep and circles" {
   expect ring_session().say("help").contains("\n{each("suppose", "keep", "circles")} ")
+}
+
+const nothing_to_undo = "Nothing to undo."
+
+test "undo takes back each kind of move, as far as the table as dealt" {
+  var sitting = played(1, 1, []), tables = List<Text>()
+  expect sitting.say("undo") == nothing_to_undo
+  for move in ["turn A", "true B", "false B C", "clear C", "label TTFF", "keep", "reset"] {
+    tables.push(sitting.say("show"))
+    for line in ["suppose A false", move] { _ = sitting.say(line) }
+  }
+
+  for shown in reverse tables { expect sitting.say("undo") == shown }
+  expect sitting.say("undo") == nothing_to_undo
+}
+
+test "a command that changes no face or label isn't a move" {
+  var sitting = played(2, 7, ["turn D", "true A", "true A", "clear B", "turn B", "show", "hint"])
+  expect sitting.say("undo") == played(2, 7, []).say("turn D")
+  expect sitting.say("undo") == played(2, 7, []).say("show")
+  _ = sitting.say("reset")
+  expect sitting.say("undo") == nothing_to_undo
+}
+
+test "a label or a keep that repeats the table's labels isn't a move" {
+  var sitting = played(1, 1, ["turn A", "suppose A false", "keep", each("keep", "label FFFT")])
+  expect sitting.say("undo") == played(1, 1, []).say("turn A")
+}
+
+test "a new deal forgets the moves" {
+  expect played(5, 42, ["true A", each("new 1 1", "new 5 42", "next")]).say("undo")
+    == nothing_to_undo
+}
+
+test "an undo that turns a card leaves nothing to keep, and none brings a supposition back" {
+  var sitting = played(1, 1, ["turn A", "suppose A false", "undo"])
+  expect sitting.say("keep") == nothing_to_keep
+  for line in ["turn A", "suppose A false", each("turn A", "reset"), "undo"] {
+    _ = sitting.say(line)
+  }
+
+  expect sitting.say("keep") == nothing_to_keep
+  _ = sitting.say("label FFFT")
+  expect sitting.say("check").contains("\nYou win, with 1 check, 2 suppositions and no hints!\n")
+}
+
+test "an undo that turns no card leaves the supposition, even if it takes back a reset" {
+  sitting = played(3, 42, ["true B", "reset", "suppose A false", "undo", "keep"])
+  expect sitting.marks() == "FT????"
+}
+
+test "undo leaves the circles listed" {
+  expect played(5, 42, ["turn H", "check", "undo"]).say("circles") == """
+    A and H, as dealt: standing.
+    A, E and H, with H turned: broken.
+    """
+}
+
+test "undo gives no check or hint back" {
+  var sitting = played(1, 1, ["turn B", "check", "hint", "undo", "turn A", "label FFFT"])
+  expect sitting.say("check").contains("\nYou win, with 2 checks and 1 hint!\n")
 }

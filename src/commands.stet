@@ -13,7 +13,7 @@ pub type Command =
   | circles
   | hint
   | show
-  | undo
+  | undo(CardSet?)
   | reset
   | new(level: Level?, number: u32?)
   | next
@@ -42,6 +42,7 @@ pub fn parse(line: Str) -> Command? {
     "clear" => :label(parse_cards(rest), none)
     "label" => :label_all(parse_labels(rest))
     "suppose" => :suppose(parse_supposition(rest))
+    "undo" => :undo(if rest.is_empty() { none } else { parse_cards(rest) })
     "new" => parse_new(rest)
     else => {
       command = bare_command(verb) else fail Mistake.unknown_command
@@ -57,7 +58,6 @@ table bare_command(verb: Str) -> Command? {
   "circles"               => :circles
   "hint"                  => :hint
   "show"                  => :show
-  "undo"                  => :undo
   "reset"                 => :reset
   "next"                  => :next
   "help" or "?"           => :help

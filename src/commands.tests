@@ -18,7 +18,7 @@ test "each word gives its own command" {
   expect parse("circles") == :circles
   expect parse("hint") == :hint
   expect parse("show") == :show
-  expect parse("undo") == :undo
+  expect parse(each("undo", "UNDO ,")) == :undo(none)
   expect parse("reset") == :reset
   expect parse("next") == :next
   expect parse(each("help", "?")) == :help
@@ -29,6 +29,7 @@ test "a mistake is named" {
   expect parse("dance") fails :unknown_command
   expect parse(each("check b", "keep A", "circles now")) fails :extra_words
   expect parse(each("turn", "turn i", "true 1", "false é", "clear ,")) fails :bad_cards
+  expect parse(each("undo 2", "undo i", "undo and", "undo all")) fails :bad_cards
   expect parse(each("label", "label tx", "label true")) fails :bad_labels
   expect parse(
     each("new 0", "new 6", "new x", "new 1 -1", "new 1 4294967296", "new 1 2 3")
@@ -37,7 +38,7 @@ test "a mistake is named" {
 
 test "no line makes the parser panic" (rest: Text) {
   _ = parse(
-    "{each("", "turn ", "label ", "suppose ", "suppose a true ", "new ", "new 1 ")}{rest}"
+    "{each("", "turn ", "undo ", "label ", "suppose ", "suppose a true ", "new ", "new 1 ")}{rest}"
   ) catch _ {
     none
   }
@@ -55,6 +56,7 @@ test "a move names just the cards whose letters were typed" (
   expect parse("true {typed}") == :label(chosen, true)
   expect parse("false {typed}") == :label(chosen, false)
   expect parse("clear {typed}") == :label(chosen, none)
+  expect parse("undo {typed}") == :undo(chosen)
 }
 
 test "label keeps its marks in the order typed" (earlier: List<Bool>, last: Bool) {

@@ -31,6 +31,7 @@ pub type Refusal =
   | wrong_label_count
   | nothing_to_keep
   | nothing_to_undo
+  | not_in_move(CardSet)
 
 pub type Verdict =
   | won
@@ -172,13 +173,23 @@ pub fn Game.reset(edit self) {
   @move_to(Position {})
 }
 
-// Takes back the latest move.
-pub fn Game.undo(edit self) {
-  before = @past.pop() else fail Refusal.nothing_to_undo
-  if before.turned != @turned { @to_keep = none }
-  @turned = before.turned
-  @labeled = before.labeled
-  @labels = before.labels
+// Takes back the named cards' part of the latest move, or all of it if `named` is none.
+pub fn Game.undo(edit self, named: CardSet?) {
+  chosen = named else CardSet.first(@deal.cards.size)
+  if @is_off_table(chosen) { fail Refusal.not_on_table }
+  before = @past.last() else fail Refusal.nothing_to_undo
+  restored = @position().restoring(chosen, before)
+  if restored == @position() { fail Refusal.not_in_move(chosen) }
+
+  // If turning one card back paid for turning another, undoing just the first can go over the
+  // limit.
+  if restored.turned.size() > @deal.turn_limit { fail Refusal.too_many_turns }
+
+  if restored == before { _ = @past.pop() }
+  if restored.turned != @turned { @to_keep = none }
+  @turned = restored.turned
+  @labeled = restored.labeled
+  @labels = restored.labels
 }
 
 // Every card has a label, and each label equals the truth of its sentence under those labels.

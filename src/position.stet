@@ -7,3 +7,12 @@ pub data Position {
   labeled: CardSet = CardSet {},
   labels: Labels = Labels {},
 }
+
+// Returns this position, but with the chosen cards' faces and labels as `earlier` has them.
+pub fn Position.restoring(self, chosen: CardSet, earlier: Position) -> Position {
+  Position {
+    turned: @turned.without(chosen).union(earlier.turned.within(chosen)),
+    labeled: @labeled.without(chosen).union(earlier.labeled.within(chosen)),
+    labels: @labels.without(chosen).union(earlier.labels.within(chosen)),
+  }
+}

@@ -44,7 +44,7 @@ const help = """
   circles         list the paradoxes that you've met, and which still stand
   hint            give away one move, with its reason if it's a label
   show            show the table again
-  undo            take back the latest move
+  undo            take back the latest move, or with "undo B", B's part of it
   reset           put the cards back as they were dealt
   new             deal again: "new 3" is level 3 of 5, and "new 3 42" its deal 42
   next            deal at the next level
@@ -139,14 +139,21 @@ pub fn Session.respond(edit self, command: Command, fresh_number: u32) -> List<T
   }
 
   match command {
-    :turn(_) | :label(_, _) | :label_all(_) | :suppose(_) | :keep | :check | :hint | :undo | :reset
-      if @is_solved => ["This deal is solved. {@what_next()}"]
+    :turn(_)
+        | :label(_, _)
+        | :label_all(_)
+        | :suppose(_)
+        | :keep
+        | :check
+        | :hint
+        | :undo(_)
+        | :reset if @is_solved => ["This deal is solved. {@what_next()}"]
     :turn(chosen) => @play(game => game.turn(chosen))
     :label(chosen, label) => @play(game => game.label(chosen, label))
     :label_all(labels) => @play(game => game.label_all(labels))
     :keep => @play(game => game.keep())
     :reset => @play(game => game.reset())
-    :undo => @play(game => game.undo())
+    :undo(named) => @play(game => game.undo(named))
     :suppose(given) => @suppose(given)
     :check => @check()
     :circles => @circles.map(listed => @circle_line(listed))
@@ -241,6 +248,7 @@ fn Session.refusal_line(self, refusal: Refusal) -> Text {
     :wrong_label_count => "Give one T or F for each of the {@game.deal.cards.size} cards."
     :nothing_to_keep => "Nothing to keep. Try: suppose A true"
     :nothing_to_undo => "Nothing to undo."
+    :not_in_move(named) => "Nothing to undo for {names(named)} in the latest move."
     :too_many_turns => {
       limit = "Only {@game.deal.turn_limit.with_noun("card", "cards")} may be turned at a time."
       if @game.turned.is_empty() {

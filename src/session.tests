@@ -49,6 +49,8 @@ test "a solved table stays as it is" {
       "suppose h true",
       "keep",
       "undo",
+      "undo b",
+      "undo h",
       "reset",
       "check",
       "hint",
@@ -449,3 +451,66 @@ test "undo gives no check or hint back" {
   var sitting = played(1, 1, ["turn B", "check", "hint", "undo", "turn A", "label FFFT"])
   expect sitting.say("check").contains("\nYou win, with 2 checks and 1 hint!\n")
 }
+
+test "undo takes back the named cards' part of a move, and the rest is still the latest" {
+  var sitting = played(1, 1, ["turn A", "label TTFF", "suppose A false", "keep"])
+  expect sitting.say("undo C") == "Nothing to undo for C in the latest move."
+  expect sitting.say("Undo b and c") == played(1, 1, ["turn A"]).say("label FTFT")
+  expect sitting.say("undo CB") == "Nothing to undo for B and C in the latest move."
+  expect sitting.say("undo") == played(1, 1, ["turn A"]).say("label TTFF")
+  _ = sitting.say("keep")
+  expect sitting.say("check").contains("\nYou win, with 1 check, 1 supposition and no hints!\n")
+  expect sitting.say("undo")
+    == "This deal is solved. Type next for level 2, or new for another like this."
+}
+
+test "a card gets back its face and its label, and a move with nothing left is gone" {
+  var sitting = played(3, 42, ["turn B F", "false A B", "reset"])
+  expect sitting.say("undo B") == played(3, 42, ["turn B"]).say("false B")
+  expect sitting.say("circles") == "B, C and D, as dealt: broken."
+  expect sitting.say("undo a, f") == played(3, 42, ["turn B F"]).say("false A B")
+  expect sitting.say("undo A") == played(3, 42, ["turn B F"]).say("false B")
+  expect sitting.say("undo F") == "Nothing to undo for F in the latest move."
+  expect sitting.say("undo") == played(3, 42, []).say("turn B F")
+  expect sitting.say("undo F") == played(3, 42, []).say("turn B")
+  expect sitting.say("undo B") == played(3, 42, []).say("show")
+  expect sitting.say(each("undo", "undo B")) == nothing_to_undo
+}
+
+test "what's left of a move waits under a later one" {
+  var sitting = played(1, 1, ["true A B", "undo A", "false A B", "undo"])
+  expect sitting.marks() == "?T??"
+  expect sitting.say("undo A") == "Nothing to undo for A in the latest move."
+  _ = sitting.say("undo B")
+  expect sitting == played(1, 1, [])
+}
+
+test "undo reports a card that's off the table first" {
+  var sitting = played(1, 1, [each("show", "true A", "true B")])
+  before = copy sitting
+  expect sitting.say(each("undo E", "undo A H")) == "The cards on the table are A, B, C and D."
+  expect sitting == before
+}
+
+test "an undo that would go over the turn limit is refused" {
+  var sitting = played(1, 1, ["turn B", "turn A B", "suppose A false"])
+  before = copy sitting
+  expect sitting.say(each("undo B", "undo B C"))
+    == "Only 1 card may be turned at a time. Turned so far: A. Turn a card again to put it back."
+  expect sitting == before
+  for line in each("undo", "undo A B", "undo A;undo B").split(';') { _ = sitting.say(line) }
+  expect sitting.game == played(1, 1, ["turn B"]).game
+}
+
+test "only the part that's taken back decides whether there's still something to keep" {
+  var sitting = played(3, 42, ["turn B", "true C", "reset", "suppose A false", "undo C", "keep"])
+  expect sitting.marks() == "F?T???"
+  for line in ["undo", "undo B"] { _ = sitting.say(line) }
+  expect sitting.say("keep") == nothing_to_keep
+}
+
+expect ring_session()
+  .say("help")
+  .contains(
+    "\nundo            take back the latest move, or with \"undo B\", B's part of it\nreset "
+  )

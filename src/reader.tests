@@ -564,3 +564,99 @@ test "read as English, circles lists what was shown, and only stands in a parado
     }
   })
 }
+
+// The screen before a move, and the cards whose part in it hasn't been taken back.
+data Move { before: Screen, cards: List<Int> }
+
+// Returns the cards whose face or label is different on the two screens.
+fn Screen.changed(self, after: Screen) -> List<Int> {
+  @everyone()
+    .filter(card => @turned[card] != after.turned[card] or @labels[card] != after.labels[card])
+}
+
+// What the player sees and remembers of a deal.
+data Memory { screen: Screen, moves: List<Move> = [], can_keep: Bool = false }
+
+// Types any command but an undo, and remembers what it did.
+fn Terminal.try_playing(edit self, edit memory: Memory, line: Str) {
+  reply = @type_in(line)
+  shows_table = reply[0].starts_with("Level ")
+  if line == "keep" { expect shows_table == memory.can_keep }
+  if line.starts_with("suppose") {
+    memory.can_keep = reply.last() != "These faces don't allow that."
+  }
+
+  if not shows_table { return }
+  if line.starts_with("turn") or line == "reset" { memory.can_keep = false }
+  before = replace(edit memory.screen, read_screen(reply))
+  cards = before.changed(memory.screen)
+  if not cards.is_empty() { memory.moves.push(Move { before, cards }) }
+}
+
+// Types an undo of these cards, or a plain one if there are none, and checks the reply.
+fn Terminal.try_undoing(edit self, edit memory: Memory, named: [Int], turn_limit: Int) {
+  reply = @type_in("undo {named.map(letter).join(" ")}")
+  latest = memory.moves.last() else {
+    expect reply == ["Nothing to undo."]
+    return
+  }
+
+  undone = latest.cards.filter(card => named.is_empty() or named.has(card))
+  if undone.is_empty() {
+    expect reply == ["Nothing to undo for {listed(named.sorted())} in the latest move."]
+    return
+  }
+
+  var screen = copy memory.screen
+  for card in undone {
+    screen.labels[card] = latest.before.labels[card]
+    screen.upward[card] = latest.before.upward[card]
+    screen.hidden[card] = latest.before.hidden[card]
+    screen.turned[card] = latest.before.turned[card]
+  }
+
+  if screen.turned.count(is_turned => is_turned) > turn_limit {
+    expect reply[0].starts_with("Only {turn_limit} card")
+    expect read_screen(@type_in("show")) == memory.screen
+    return
+  }
+
+  expect read_screen(reply) == screen
+  if screen.turned != memory.screen.turned { memory.can_keep = false }
+  memory.screen = screen
+  left = Move { ..latest, cards: latest.cards.filter(card => not undone.has(card)) }
+  _ = memory.moves.pop()
+  if not left.cards.is_empty() { memory.moves.push(left) }
+}
+
+test "read as English, undo takes back random play, in whole moves and in parts" with scenarios {
+  set_time_limit(120s)
+  level = each(1..=5)
+  number = each(0..4)
+  scenarios.run(main.main, autostart: false, () => {
+    var terminal = Terminal { game: start_command("--level {level} --deal {number}") }
+    opening = read_screen(terminal.read())
+    everyone = opening.everyone()
+    turn_limit = turn_limits[level - 1]
+    var memory = Memory { screen: opening }, rng = random.new(number)
+    for _ in 0..600 {
+      named = rng.sample(everyone, 1 + rng.below(3))
+      marks = everyone.map(_ => if rng.below(2) == 0 { "T" } else { "F" }).join("")
+      match rng.below(16) {
+        0 => terminal.try_playing(edit memory, "true {listed(named)}")
+        1 => terminal.try_playing(edit memory, "false {listed(named)}")
+        2 => terminal.try_playing(edit memory, "clear {listed(named)}")
+        3 => terminal.try_playing(edit memory, "label {marks}")
+        4 => terminal.try_playing(edit memory, "suppose {letter(named[0])} {rng.below(2) == 0}")
+        5 => terminal.try_playing(edit memory, "keep")
+        6 => terminal.try_playing(edit memory, "reset")
+        7..=11 => terminal.try_playing(edit memory, "turn {listed(named)}")
+        12 => terminal.try_undoing(edit memory, [], turn_limit)
+        else => terminal.try_undoing(edit memory, named, turn_limit)
+      }
+    }
+
+    for _ in 0..=memory.moves.size { terminal.try_undoing(edit memory, [], turn_limit) }
+    expect memory.screen == opening
+  })
+}

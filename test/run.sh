@@ -38,3 +38,8 @@ expect_text 'Cards turned: 1 of 1.'
 { printf 'suppose '; yes 'a c are true b false' | head -n 500000 | tr '\n' ' '; echo; } |
   "$PROGRAM" > out
 expect_text 'Supposing A and C true and B false:'
+
+# Nor has the number of moves that can be taken back.
+{ yes 'turn a' | head -n 100001; yes undo | head -n 100002; } | "$PROGRAM" | tail -n 13 > out
+expect_text 'Cards turned: 0 of 1.'
+expect_text 'Nothing to undo.'

@@ -24,6 +24,23 @@ pub type Game {
   claim if @to_keep is some(known) {
     can_be_kept(Layout { cards: @deal.cards, turned: @turned }, known)
   }
+  // The first three hold of each table that an undo can bring back.
+  claim every earlier in @past { is_legal(earlier, @deal) }
+  // Every move that's remembered has something left to take back.
+  claim every index in 1..@past.size { @past[index - 1] != @past[index] }
+  claim @past.last() != Position { turned: @turned, labeled: @labeled, labels: @labels }
+  // Taking them all back leaves the table as it was dealt.
+  claim if @past.first() is some(first) {
+    first == Position {}
+  } else {
+    @turned.is_empty() and @labeled.is_empty()
+  }
+
+spec fn is_legal(position: Position, deal: Deal) -> Bool {
+  position.turned.size() <= deal.turn_limit
+    and position.turned.union(position.labeled).without(CardSet.first(deal.cards.size)).is_empty()
+    and position.labels.without(position.labeled).is_empty()
+}
 
 pub type Refusal =
   | not_on_table
@@ -77,6 +94,12 @@ fn Game.is_off_table(self, chosen: CardSet) -> Bool {
 
 // Every move goes through here. If it changes nothing, there's nothing to take back.
 fn Game.move_to(edit self, next: Position) {
+  proved require is_legal(next, @deal)
+  proved require next.turned == @turned or @to_keep is none
+  claim @turned == next.turned and @labeled == next.labeled and @labels == next.labels
+  claim @deal == old @deal and @to_keep == old @to_keep
+  claim @past == if next == old @position() { old @past } else { old @past + [old @position()] }
+
   if next == @position() { return }
   @past.push(@position())
   @turned = next.turned
@@ -119,6 +142,8 @@ pub fn Game.label(edit self, chosen: CardSet, label: Bool?) {
   if @is_off_table(chosen) { fail Refusal.not_on_table }
   labeled = if label is none { @labeled.without(chosen) } else { @labeled.union(chosen) }
   labels = if label == true { @labels.union(chosen) } else { @labels.without(chosen) }
+  prove labels.without(labeled).is_empty()
+  prove @turned.union(labeled).without(CardSet.first(@deal.cards.size)).is_empty()
   @move_to(Position { turned: @turned, labeled, labels })
 }
 
@@ -169,16 +194,32 @@ pub fn Game.keep(edit self) {
 
 // Puts the cards back as they were dealt.
 pub fn Game.reset(edit self) {
+  claim every seat in 0..max_cards { not @turned.has(seat) and @label_of(seat) is none }
+
   @to_keep = none
   @move_to(Position {})
 }
 
 // Takes back the named cards' part of the latest move, or all of it if `named` is none.
 pub fn Game.undo(edit self, named: CardSet?) {
+  claim succeeds == can_undo(old self, named)
+  claim if fails { self == old self } else { @deal == old @deal }
+  claim if succeeds {
+    every seat in 0..max_cards { card_lies_as(self, undone_to(old self, named, seat), seat) }
+  }
+
+  claim @to_keep == if @turned == old @turned { old @to_keep } else { none }
+  claim if (old @past).last() is some(latest) {
+    old @past == if @position() == latest { @past + [latest] } else { @past }
+  }
+
   chosen = named else CardSet.first(@deal.cards.size)
   if @is_off_table(chosen) { fail Refusal.not_on_table }
   before = @past.last() else fail Refusal.nothing_to_undo
   restored = @position().restoring(chosen, before)
+  prove is_legal(before, @deal)
+  proof restoring_everyone(@position(), before, @deal)
+  proof restoring_a_part(self, chosen, before)
   if restored == @position() { fail Refusal.not_in_move(chosen) }
 
   // If turning one card back paid for turning another, undoing just the first can go over the
@@ -190,6 +231,60 @@ pub fn Game.undo(edit self, named: CardSet?) {
   @turned = restored.turned
   @labeled = restored.labeled
   @labels = restored.labels
+}
+
+// The card has the face and the label that it has in this position.
+pub spec fn card_lies_as(game: Game, position: Position, seat: Seat) -> Bool {
+  game.turned.has(seat) == position.turned.has(seat)
+    and game.label_of(seat) == position.label_of(seat)
+}
+
+pub spec fn lies_as(game: Game, position: Position) -> Bool {
+  every seat in 0..max_cards { card_lies_as(game, position, seat) }
+}
+
+// Positions differ only if some card's face or label does.
+pub proof fn position_is_what_shows(game: Game, position: Position) {
+  require position.labels.without(position.labeled).is_empty()
+  claim (game.position() == position) == lies_as(game, position)
+}
+
+// The position that an undo takes this card's face and label from.
+pub spec fn undone_to(game: Game, named: CardSet?, seat: Seat) -> Position {
+  opaque
+  if named is some(chosen) and not chosen.has(seat) { return game.position() }
+  game.past.last() else game.position()
+}
+
+// A whole move can always be taken back. Named cards have to be on the table, one of them has to
+// have a part in the move, and the cards that end up turned have to be within the limit.
+pub spec fn can_undo(game: Game, named: CardSet?) -> Bool {
+  opaque
+  before = game.past.last() else return false
+  chosen = named else return true
+  not game.is_off_table(chosen)
+    and (any seat in 0..max_cards { chosen.has(seat) and not card_lies_as(game, before, seat) })
+    and game.position().restoring(chosen, before).turned.size() <= game.deal.turn_limit
+}
+
+proof fn restoring_everyone(now: Position, before: Position, deal: Deal) {
+  spec everyone = CardSet.first(deal.cards.size)
+
+  require is_legal(now, deal), is_legal(before, deal)
+
+  claim now.restoring(everyone, before) == before
+}
+
+// Restoring the chosen cards changes the table exactly when one of them has a part in the move.
+proof fn restoring_a_part(game: Game, chosen: CardSet, before: Position) {
+  spec restored = game.position().restoring(chosen, before)
+
+  require is_legal(before, game.deal)
+
+  claim (restored != game.position())
+    == any seat in 0..max_cards { chosen.has(seat) and not card_lies_as(game, before, seat) }
+
+  position_is_what_shows(game, restored)
 }
 
 // Every card has a label, and each label equals the truth of its sentence under those labels.

@@ -3,7 +3,7 @@ import ./cards { CardSet, Seat, max_cards }
 import ./circle { Circle }
 import ./commands { Command }
 import ./dealer { DealId, last_level }
-import ./game { Game, Refusal, is_won }
+import ./game { Game, Refusal, can_undo, card_lies_as, is_won, lies_as, undone_to }
 import ./narration
 import ./paradox { is_paradox }
 import ./supposition
@@ -75,13 +75,35 @@ pub fn Session.opening(self) -> List<Text> {
 
 // `fresh_number` is the deal to use if the command asks for a new one and doesn't say which.
 pub fn Session.respond(edit self, command: Command, fresh_number: u32) -> List<Text> {
-  // A move that's refused changes nothing, and any other does just what it says.
-  claim if is_move(command) and not is_allowed(old self, command) { self == old self }
+  // A move or an undo that's refused changes nothing, and any other does just what it says.
+  claim if (is_move(command) or command is :undo(_)) and not is_allowed(old self, command) {
+    self == old self
+  }
+
   claim if is_allowed(old self, command) {
     self == Session { ..old self, game: @game } and is_after(old @game, command, @game)
   } by {
     // Taking the commands one at a time keeps this proof quick.
     cases command
+  }
+
+  // A move is remembered exactly when it changes a card.
+  claim if is_move(command) {
+    before = old @game.position()
+    @game.past
+      == if @game.position() == before { old @game.past } else { old @game.past + [before] }
+  }
+
+  // An undo forgets the latest move once nothing is left of it, and no other.
+  claim if command is :undo(_) and (old @game.past).last() is some(before) {
+    old @game.past == if @game.position() == before { @game.past + [before] } else { @game.past }
+  }
+
+  // An undo that names cards changes no other card.
+  claim if command is :undo(some(named)) {
+    every seat in 0..max_cards {
+      named.has(seat) or card_lies_as(@game, old @game.position(), seat)
+    }
   }
 
   // A check wins exactly when the table agrees with itself, and nothing else wins.
@@ -105,6 +127,7 @@ pub fn Session.respond(edit self, command: Command, fresh_number: u32) -> List<T
       self == Session { ..old self, game: @game, suppositions: @suppositions }
         and @suppositions == old @suppositions + 1
         and is_after(old @game, command, @game)
+        and @game.past == old @game.past
         and @game.to_keep == (if supposed.clash is none { supposed.known } else { none })
         and result == narration.tell_supposition(@game.layout(), supposed)
     }
@@ -120,10 +143,11 @@ pub fn Session.respond(edit self, command: Command, fresh_number: u32) -> List<T
     }
   }
 
-  // An accepted turn or reset leaves nothing to keep. Otherwise only a supposition or a new deal
-  // changes what there is.
+  // An accepted turn or reset leaves nothing to keep, and so does an undo that turns a card.
+  // Otherwise only a supposition or a new deal changes what there is.
   claim if command is not :suppose(_) | :new(_, _) | :next {
-    is_dropped = command is :turn(_) | :reset and is_allowed(old self, command)
+    is_dropped = (command is :turn(_) | :reset and is_allowed(old self, command))
+      or (command is :undo(_) and @game.turned != old @game.turned)
     @game.to_keep == if is_dropped { none } else { old @game.to_keep }
   }
 
@@ -317,6 +341,33 @@ proof fn keeping_every_label_wins(before: Game, known: Known, after: Game) {
   cards.same_cards_are_equal(after.labels, known.trues)
 }
 
+// A move and then undo leave every face and label as they were, and the earlier moves still to take
+// back. This too is only here to be proved.
+pub fn undo_takes_back(take sitting: Session, move: Command) -> Bool {
+  proved require is_move(move)
+  claim result
+
+  before = copy sitting.game
+  _ = sitting.respond(move, 0)
+  if look_alike(sitting.game, before) { return true }
+  prove not lies_as(sitting.game, before.position())
+  prove sitting.game.past == before.past + [before.position()]
+  prove sitting.game.past.last() == before.position()
+  prove is_allowed(sitting, :undo(none))
+  _ = sitting.respond(:undo(none), 0)
+  prove lies_as(sitting.game, before.position())
+  proof game.position_is_what_shows(sitting.game, before.position())
+  prove sitting.game.past + [before.position()] == before.past + [before.position()]
+  prove sitting.game.past == before.past
+  look_alike(sitting.game, before) and sitting.game.past == before.past
+}
+
+fn look_alike(a: Game, b: Game) -> Bool {
+  every seat in 0..max_cards {
+    a.turned.has(seat) == b.turned.has(seat) and a.label_of(seat) == b.label_of(seat)
+  }
+}
+
 // While any listed circle is standing, the table is a paradox.
 pub proof fn standing_means_paradox(sitting: Session) {
   spec layout = sitting.game.layout()
@@ -327,8 +378,8 @@ pub proof fn standing_means_paradox(sitting: Session) {
 
 // The rest of this file says what the commands do, in the terms that the claims use.
 
-// The session is at this id, with nothing turned, labeled, supposed or counted, and only the
-// opening's circle listed.
+// The session is at this id, with nothing turned, labeled, supposed, counted or to undo, and only
+// the opening's circle listed.
 pub spec fn is_fresh(sitting: Session, id: DealId) -> Bool {
   sitting.id == id
     and not sitting.is_solved
@@ -338,6 +389,7 @@ pub spec fn is_fresh(sitting: Session, id: DealId) -> Bool {
     and sitting.game.turned.is_empty()
     and sitting.game.labeled.is_empty()
     and sitting.game.to_keep is none
+    and sitting.game.past.is_empty()
     and sitting.game.verdict() is :paradox(cited)
     and sitting.circles == [Circle { cited, turned: CardSet {} }]
 }
@@ -355,6 +407,7 @@ pub spec fn is_allowed(sitting: Session, move: Command) -> Bool {
     :label_all(labels) => labels.size == game.deal.cards.size
     :keep => game.to_keep is not none
     :reset => true
+    :undo(named) => can_undo(game, named)
     else => false
   }
 }
@@ -375,6 +428,7 @@ spec fn is_turned_after(game: Game, move: Command, seat: Seat) -> Bool {
   match move {
     :turn(chosen) if chosen.has(seat) => not game.turned.has(seat)
     :reset => false
+    :undo(named) => undone_to(game, named, seat).turned.has(seat)
     else => game.turned.has(seat)
   }
 }
@@ -385,6 +439,7 @@ spec fn label_after(game: Game, move: Command, seat: Seat) -> Bool? {
     :label_all(labels) => labels.get(seat)
     :keep if game.to_keep is some(known) => known.label_of(seat) else game.label_of(seat)
     :reset => none
+    :undo(named) => undone_to(game, named, seat).label_of(seat)
     else => game.label_of(seat)
   }
 }

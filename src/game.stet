@@ -113,7 +113,7 @@ pub fn Game.turn(edit self, chosen: CardSet) {
   claim if fails {
     self == old self
   } else {
-    self == Game { ..old self, turned: @turned, to_keep: none, past: @past }
+    self == Game { ..old self, turned: (old @turned).toggling(chosen), to_keep: none, past: @past }
   }
 
   claim if succeeds {

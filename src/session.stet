@@ -306,7 +306,6 @@ pub fn can_still_be_won(take sitting: Session) -> Bool {
   repair = sitting.game.deal.repair
   labels = List.filled_by(sitting.game.deal.cards.size, seat => repair.labels.has(seat))
   _ = sitting.respond(:turn(sitting.game.turned.toggling(repair.turned)), 0)
-  prove not sitting.is_solved and sitting.game.deal.repair == repair
   proof cards.same_cards_are_equal(sitting.game.turned, repair.turned)
   _ = sitting.respond(:label_all(labels), 0)
   proof cards.same_cards_are_equal(sitting.game.turned, repair.turned)
@@ -350,15 +349,11 @@ pub fn undo_takes_back(take sitting: Session, move: Command) -> Bool {
   before = copy sitting.game
   _ = sitting.respond(move, 0)
   if look_alike(sitting.game, before) { return true }
-  prove not lies_as(sitting.game, before.position())
-  prove sitting.game.past == before.past + [before.position()]
   prove sitting.game.past.last() == before.position()
   prove is_allowed(sitting, :undo(none))
   _ = sitting.respond(:undo(none), 0)
   prove lies_as(sitting.game, before.position())
   proof game.position_is_what_shows(sitting.game, before.position())
-  prove sitting.game.past + [before.position()] == before.past + [before.position()]
-  prove sitting.game.past == before.past
   look_alike(sitting.game, before) and sitting.game.past == before.past
 }
 

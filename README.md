@@ -47,6 +47,8 @@ after `turn A`, `suppose A false` prints this, and then `keep` and `check` win.
 | `check` or `why` | win, or see the paradox or the labels that are wrong |
 | `circles` | list the paradoxes shown in this deal, and whether each is standing or broken |
 | `hint` | be told one move, and what to type for it, after the reason if it's a label |
+| `undo` | take back the latest move that changed a face or a label, and repeat it to go further back |
+| `undo B D` | take back just those cards' part of that move, unless that would go over the turn limit |
 | `show`, `reset` | see the table again, or put it back as it was dealt |
 | `new`, `new 3`, `new 3 42`, `next` | deal again, at a chosen level, by number, or a level higher |
 | `help`, `quit` | list the commands, or stop |
@@ -73,6 +75,15 @@ They say nothing of a call that crashes or never ends, except where that's state
 - A move is refused just when the deal is solved, it names a card that isn't on the table, it goes
   over the limit, `label` has the wrong number of marks, or `keep` has nothing to keep. A refused
   move changes nothing.
+- A move that changes a card, and then `undo`, leave every face and label as they were before the
+  move, with the earlier moves still there to take back. A command that changes no card isn't
+  remembered, and nor is an `undo`. With no move left, the table is as dealt. A fresh deal has none.
+- An `undo` that names cards gives them the faces and labels that they had before the latest move,
+  and changes no other card. That move is forgotten just when nothing is left of it.
+- An `undo` is refused just when the deal is solved or there's no move to take back, or it names
+  cards and one isn't on the table, none has a part in the move, or it would go over the limit. A
+  refused one changes nothing, and no `undo` changes the circles or the score's counts. One that
+  turns a card leaves nothing to keep, and any other leaves the supposition as it was.
 - `suppose`, `circles`, `check`, `hint`, `show` and `help` leave the cards and labels alone. Only
   `new` and `next` change a solved table. They start afresh with the dealer's cards for that level
   and number.
@@ -106,7 +117,9 @@ the check turns down no cards that have them, given such a repair.
 - The order of a supposition's steps, that each gives all that it forces, and that it only stops when
   nothing more follows. The same test player works out the replies to `suppose` and `keep` on every
   layout of 15 deals, to `circles` on every layout of 20, and each label's reason in 60.
-- A level and a number give the same deal from one version to the next. Deal 42 of each level is
+- Which reason a refused `undo` gives. The test player also checks the reply to each `undo` in 600
+  random commands on each of 20 deals.
+ one version to the next. Deal 42 of each level is
   written out in src/dealer.tests, and test/deals.sh has checksums for the tables of 1,000 deals.
 - The dealer finishes without a crash, which usually takes under a tenth of a second at level 5.
 - A deal has exactly one solution, which takes every turn. It opens with a circle of two to four

@@ -57,73 +57,97 @@ after `turn A`, `suppose A false` prints this, and then `keep` and `check` win.
 The proofs start from a command that has been read, and stop before its reply is put into words.
 They say nothing of a call that crashes or never ends, except where that's stated.
 
-- A check wins exactly when every card has a label, and each label equals the truth of the card's
-  upward sentence under those labels. No other command wins.
-- A check finds a paradox exactly when no labeling works. The cards that it cites are on the table,
-  they can't all be labeled consistently however the rest are labeled, and no smaller group is a
-  contradiction. The paradox stays until one of them is turned over.
-- If a check finds neither, some labeling of the cards on the table would work. It lists exactly the
-  cards that have no label, or if all have one, exactly those whose labels are wrong.
-- Every paradox gets its walk: finding and telling it always ends, and can't crash except by running
-  out of memory or stack. Each step supposes a label that isn't yet known, or learns something new
-  from one cited card and the steps before it: either from that card's label, or its label alone
-  from a sentence that's already settled. Every branch ends at a cited card whose label is known
-  and can't be right.
-- No more cards are ever turned than the limit. `turn`, `true`, `false` and `clear` change just the
-  cards that they name, `label` sets every label and turns nothing, and `reset` puts every card back
-  with no label.
+A labeling *works* if every card has a label, and each label equals the truth of the card's upward
+sentence under those labels. A *circle* is the group of cards that a paradox is blamed on, and its
+*walk* is the argument that's printed for it. A *move* is a `turn`, `true`, `false`, `clear`,
+`label`, `keep` or `reset`.
+
+### Winning and checking
+- A check wins exactly when your labeling works. No other command wins.
+- There are no dead ends. Whatever has been played, at most one `turn`, then a `label` and a `check`,
+  can win.
+- A check finds a paradox exactly when no labeling works. The circle's cards are on the table, and
+  can't all agree with their labels, however the rest are labeled. No smaller group would do. The
+  paradox stays until one of them is turned over.
+- A check that finds no win and no paradox lists exactly the cards that have no label. If all have
+  one, it lists exactly those whose labels are wrong.
+- Every paradox gets its walk. Finding and telling it always ends, and can't crash except by running
+  out of memory or stack.
+- Each step of a walk supposes a label that isn't yet known, or deduces something new from one card
+  of the circle and the steps before it. It either takes the card's label and says what that forces,
+  or labels a card whose sentence is already settled. Every branch ends at a card of the circle whose
+  label is known and can't be right.
+- The list of circles starts with the opening's. Only a check adds to it, at the end, and never the
+  same cards with the same faces twice.
+- A circle is standing exactly when its cards show the faces that they had when it was listed. While
+  any is standing, the table is a paradox.
+
+### Moves
+- No more cards are ever turned than the deal's limit.
+- `turn`, `true`, `false` and `clear` change just the cards that they name. `label` sets every label
+  and turns nothing, and `reset` puts every card back with no label.
 - A move is refused just when the deal is solved, it names a card that isn't on the table, it goes
-  over the limit, `label` has the wrong number of marks, or `keep` has nothing to keep. A refused
-  move changes nothing.
-- A move that changes a card, and then `undo`, leave every face and label as they were before the
-  move, with the earlier moves still there to take back. A command that changes no card isn't
-  remembered, and nor is an `undo`. With no move left, the table is as dealt. A fresh deal has none.
-- An `undo` that names cards gives them the faces and labels that they had before the latest move,
-  and changes no other card. That move is forgotten just when nothing is left of it.
-- An `undo` is refused just when the deal is solved or there's no move to take back, or it names
-  cards and one isn't on the table, none has a part in the move, or it would go over the limit. A
-  refused one changes nothing, and no `undo` changes the circles or the score's counts. One that
-  turns a card leaves nothing to keep, and any other leaves the supposition as it was.
-- `suppose`, `circles`, `check`, `hint`, `show` and `help` leave the cards and labels alone. Only
-  `new` and `next` change a solved table. They start afresh with the dealer's cards for that level
-  and number.
-- There are no dead ends. Whatever has been played, one `turn`, one `label` and a `check` can win.
+  over the limit, `label` has the wrong number of marks, or `keep` has nothing to keep.
+- A move, an `undo` or a `suppose` that's refused changes nothing.
+- `suppose`, `circles`, `check`, `hint`, `show` and `help` leave the cards and labels alone.
+- Only `new` and `next` change a solved table. They start afresh, with nothing to keep or undo, and
+  with the dealer's cards for that level and number.
+
+### Undo
+- `undo` puts every face and label back as it was before the latest move that changed one. Repeat
+  it, and you go back through the earlier moves, as far as the table that was dealt. An `undo` can't
+  itself be taken back.
+- `undo B D` does that for just those cards, and changes no other. The rest of the move can still be
+  taken back, and once none of it is left, the move before it is next.
+- An `undo` is refused just when the deal is solved or there's no move to take back. One that names
+  cards is also refused if one isn't on the table, if the move has nothing left to take back for any
+  of them, or if it would go over the limit.
+- An `undo` never changes the list of circles, or the counts of checks, suppositions and hints.
+
+### Suppositions and hints
+- A supposition never rules out a labeling that works and fits what was supposed. If it ends in a
+  contradiction, that's at a card whose label is known and can't be right. Each supposition that
+  isn't refused is counted.
+- Each step of a supposition, taken by itself, is a deduction of the kind that a walk makes. That
+  the steps lead from what you supposed to the conclusion, with none left out, is only tested.
+- `keep` puts the latest supposition's labels on their cards, and changes no other card. If a
+  supposition labels every card with no contradiction, then `keep` and `check` win.
+- There's nothing to keep after a supposition that ends in a contradiction, after a `turn` or `reset`
+  that's accepted, or after an `undo` that turns a card. Any other `undo` leaves the supposition to
+  be kept.
 - A hint is a move that's allowed, and that sets one card as the deal's solution has it. It only
   says to check if that would win.
-- A hint about a label always gets its reason. The earlier cards are labeled as the solution has
-  them, and no labeling works with those labels and the one that the reason supposes. Its walk has
-  the same guarantees as a paradox's.
-- A supposition never rules out a labeling that works and fits what was supposed. Its steps are of
-  the two kinds that a walk deduces by, and a contradiction is at a card whose label is known and
-  can't be right. An accepted supposition is counted, and a refused one changes nothing.
-- `keep` puts the latest supposition's labels on their cards, and changes no other card. There's
-  nothing to keep in a fresh deal, or after a contradiction or an accepted `turn` or `reset`. If a
-  supposition labels every card with no contradiction, then `keep` and `check` win.
-- The list of circles starts with the opening's. Only a check adds to it, at the end, and only cards
-  and faces that aren't there yet. A circle is standing exactly when each cited card shows the face
-  that it had then. While any listed circle is standing, the table is a paradox.
+- A hint about a label always gets its reason. The cards with earlier letters are labeled as the
+  solution has them, and no labeling works with those labels and the one that the reason supposes.
+  Its walk has the same guarantees as a paradox's.
 
 ## What's checked on every deal
-Every deal starts in paradox, can be repaired within its turn limit, speaks only of cards on the
-table, and has just one labeling that works on its repair's faces. The dealer searches at random, and
-checks all four before it deals. It's proved that no deal gets past that check without them, and that
-the check turns down no cards that have them, given such a repair.
+The dealer searches at random for cards and a solution, and deals them only if:
+
+- the cards start in paradox,
+- they speak only of cards on the table,
+- the solution works, within the turn limit, and
+- no other labeling works on the solution's faces.
+
+It's proved that this check passes exactly when all four are so, and that no deal can skip it.
 
 ## What's only tested
-- Reading commands, all of the English, and printing it. A test plays 20 deals through the real
-  `main`, knowing only the rows that it prints. It tries every layout, and every labeling of those
-  that aren't paradoxes. It has to understand each word of a sentence, "neighbor" included, and it
-  checks each quote, each line of each walk, and each list of cards.
-- The order of a supposition's steps, that each gives all that it forces, and that it only stops when
-  nothing more follows. The same test player works out the replies to `suppose` and `keep` on every
-  layout of 15 deals, to `circles` on every layout of 20, and each label's reason in 60.
-- Which reason a refused `undo` gives. The test player also checks the reply to each `undo` in 600
-  random commands on each of 20 deals.
- one version to the next. Deal 42 of each level is
+- Reading commands, all of the English, and printing it. A test player plays 20 deals through the
+  real `main`, knowing only the rows that it prints. It tries every layout, and every labeling of
+  those that aren't paradoxes. It has to understand each word of a sentence, "neighbor" included, and
+  it checks each quote, each line of each walk, and each list of cards.
+- That a supposition's steps are all there and in order, that each gives all that it forces, and that
+  it only stops when nothing more follows. The same test player works out the replies to `suppose`
+  and `keep` on every layout of 15 deals, to `circles` on every layout of 20, and each label's reason
+  in 60.
+- Which reason is given when a command is refused. The test player also checks the reply to each
+  `undo` in 600 random commands on each of 20 deals.
+- Each level has the right number of cards and the right turn limit.
+- A level and a number give the same deal from one version to the next. Deal 42 of each level is
   written out in src/dealer.tests, and test/deals.sh has checksums for the tables of 1,000 deals.
-- The dealer finishes without a crash, which usually takes under a tenth of a second at level 5.
+- The dealer finds a deal without a crash, which usually takes under a tenth of a second at level 5.
 - A deal has exactly one solution, which takes every turn. It opens with a circle of two to four
-  cards, and no paradox that you can reach in it cites more than five.
+  cards, and no circle that you can reach in it has more than five.
 - Typing what the hints say wins, whatever was played before, and a win counts the checks,
   suppositions and hints that were used.
 - A walk is as short as the kinds of step that it uses allow. A hint's reason, ties included, is

@@ -56,3 +56,36 @@ test "no line is wider than 80 columns" with scenarios {
     expect played.stdout.lines().all(line => line.size <= 80)
   })
 }
+
+const bad_cards = "Name the cards by their letters, as in: turn B, or: true A C"
+
+// Plays these lines, and returns the last one's reply.
+fn last_reply(options: Str, lines: [Str]) -> Text {
+  earlier = run_command(options, input: lines[..lines.size - 1].join("\n")).stdout
+  run_command(options, input: lines.join("\n")).stdout[earlier.size..].trim_end()
+}
+
+test "a word that's spelled with cards' letters is refused, and changes nothing" with scenarios {
+  with_game(() => {
+    deal = "--level 5 --deal 1"
+    line = each("undo each", "clear Each", "undo bad", "false face", "turn bad", "flip A cab")
+    expect last_reply(deal, ["label TTTTTTTT", line]) == bad_cards
+    expect last_reply(deal, ["label TTTTTTTT", line, "undo HB", "undo ace", "undo g,d,f"])
+      == last_reply(deal, ["show"])
+  })
+}
+
+test "such a word is reported before a card that's off the table, or a solved deal" with scenarios {
+  with_game(() => {
+    deal = "--deal 1"
+    expect last_reply(deal, [each("true add", "true each")]) == bad_cards
+    expect last_reply(deal, ["true ace"]) == "The cards on the table are A, B, C and D."
+    expect last_reply(deal, ["turn A", "suppose bad false"])
+      == "Give cards and then one label for them, as in: suppose A true C false"
+
+    win = ["turn A", "suppose abc false", "true dd", "false C A B A", "check"]
+    expect last_reply(deal, win).contains("You win, with 1 check, 1 supposition and no hints!")
+    expect last_reply(deal, win + ["undo bad"]) == bad_cards
+    expect last_reply(deal, win + ["undo abd"]).starts_with("This deal is solved.")
+  })
+}

@@ -44,19 +44,61 @@ test "no line makes the parser panic" (rest: Text) {
   }
 }
 
+// Types these words after each command that names cards. They have to be read as just their
+// letters' cards, unless one has three or more letters that are repeated or out of order.
+fn expect_reading(words: [List<cards.Seat>], gap: Str) {
+  typed = words.map(word => word.map(seat => "ABCDEFGH"[seat..seat + 1]).join("")).join(gap)
+  if words.any(word => word.size >= 3 and word != Set.of(word).keys().sorted()) {
+    for verb in ["turn", "flip", "true", "false", "clear", "undo"] {
+      expect parse("{verb} {typed}") fails :bad_cards
+    }
+
+    for groups in ["{typed} true", "a true {typed} true", "{typed} are false and a is false"] {
+      expect parse("suppose {groups}") fails :bad_supposition
+    }
+
+    return
+  }
+
+  chosen = CardSet.of(words.flat_map(word => word))
+  expect parse("turn {typed}") == :turn(chosen) and parse("flip {typed}") == :turn(chosen)
+  expect parse("true {typed}") == :label(chosen, true)
+  expect parse("false {typed}") == :label(chosen, false)
+  expect parse("clear {typed}") == :label(chosen, none)
+  expect parse("undo {typed}") == :undo(chosen)
+  expect parse("suppose {typed} true") == :suppose(Known { trues: chosen })
+}
+
 // The claims about a move begin once it's parsed, so this checks that it names the cards as typed.
 test "a move names just the cards whose letters were typed" (
   earlier: List<cards.Seat>,
   last: cards.Seat,
 ) {
   seats = earlier + [last]
-  typed = seats.map(seat => "ABCDEFGH"[seat..seat + 1]).join(each("", " ", ", ", " and "))
-  chosen = CardSet.of(seats)
-  expect parse("turn {typed}") == :turn(chosen) and parse("flip {typed}") == :turn(chosen)
-  expect parse("true {typed}") == :label(chosen, true)
-  expect parse("false {typed}") == :label(chosen, false)
-  expect parse("clear {typed}") == :label(chosen, none)
-  expect parse("undo {typed}") == :undo(chosen)
+  expect_reading(seats.map(seat => [seat]), each(" ", ", ", " and "))
+  expect_reading([seats], "")
+}
+
+type Word = List<cards.Seat> where it.size > 0
+
+test "each word of a line is judged by itself" (words: List<Word>, last: Word) {
+  gap = each(" ", ",", " and ")
+  expect_reading(words + [last], gap)
+
+  // Most long words are refused, so also try one among words that are all in order.
+  in_order = words.map(word => CardSet.of(word).seats())
+  expect_reading(in_order + [last] + in_order, gap)
+}
+
+test "every word of up to four letters is read as cards or refused, as the rule says" {
+  size = each(1..=4)
+  for number in 0..(1 << (3 * size)) {
+    expect_reading([List.filled_by(size, place => (number >> (3 * place)) & 7)], "")
+  }
+}
+
+test "any cards can be named in one word, in alphabetical order" {
+  for bits in 1..256 { expect_reading([CardSet { bits: u8(bits) }.seats()], "") }
 }
 
 test "label keeps its marks in the order typed" (earlier: List<Bool>, last: Bool) {

@@ -10,8 +10,8 @@
    sentence under those labels. When that's so, I'm never refused the win.
 2. Every deal starts in paradox: no way of labeling it works until I turn a card.
 3. Every deal can be repaired within its turn limit.
-4. I can never have more cards turned than the limit, even by an `undo`, and a move or an `undo`
-   that's refused changes nothing.
+4. I can never have more cards turned than the limit, even by an `undo`, and a command that's refused
+   or mistyped changes nothing.
 5. The cards cited as a contradiction really can't all be labeled consistently, however the other
    cards are labeled, and no smaller group would do.
 6. Every paradox gets its walk, and each step of it follows from the steps before it.
@@ -33,8 +33,9 @@
 - Cards that are named in one `turn` go over together, so turning one back pays for turning another.
 - Case doesn't matter, a comma counts as a space, and "and" between cards is skipped. `flip` is
   `turn`, `?` is `help`, and `exit` and `q` are `quit`.
-- Cards' letters may run together, so `true each` labels A, C, E and H. A card that's named twice
-  counts once.
+- A card that's named twice counts once.
+- A word that breaks README.md's rule on running letters together gets its command's usual reply for
+  mistyped cards. That comes before a solved deal or a card that's off the table.
 - A card with no label is neither true nor false, and stands in the way of a win.
 - A circle may argue about the label of a card that it doesn't cite, but never uses that card's sentence.
 - A paradox is explained at the deal and on `check`, and isn't announced after a turn.

@@ -53,6 +53,12 @@ after `turn A`, `suppose A false` prints this, and then `keep` and `check` win.
 | `new`, `new 3`, `new 3 42`, `next` | deal again, at a chosen level, by number, or a level higher |
 | `help`, `quit` | list the commands, or stop |
 
+Cards' letters may run together, but **three or more only in alphabetical order, with none
+repeated.** So `true abd` names three cards, while `each`, `bad`, `face` or `add` makes the whole
+line a mistake in typing, and nothing changes. Two letters may run together in any order, and
+separate words may name cards in any order, or twice. The game can't always tell a word from
+letters: one such as `ace` or `be` is still read as cards. The rule doesn't apply to `label`'s marks.
+
 ## What's proved
 The proofs start from a command that has been read, and stop before its reply is put into words.
 They say nothing of a call that crashes or never ends, except where that's stated.
@@ -136,6 +142,8 @@ It's proved that this check passes exactly when all four are so, and that no dea
   real `main`, knowing only the rows that it prints. It tries every layout, and every labeling of
   those that aren't paradoxes. It has to understand each word of a sentence, "neighbor" included, and
   it checks each quote, each line of each walk, and each list of cards.
+- Which words name cards, and that a mistyped line changes nothing. Every word of up to four cards'
+  letters is tried with each command that names cards, as are random lines of longer ones.
 - That a supposition's steps are all there and in order, that each gives all that it forces, and that
   it only stops when nothing more follows. The same test player works out the replies to `suppose`
   and `keep` on every layout of 15 deals, to `circles` on every layout of 20, and each label's reason

@@ -68,13 +68,22 @@ table bare_command(verb: Str) -> Command? {
 // Letters may run together, so "ac" is "a c" and "a and c".
 fn parse_cards(words: [Str]) -> CardSet {
   var chosen = CardSet {}
-  for byte in words.filter(word => word != "and").join("").bytes {
-    seat = cards.Seat.of(Int(byte) - 'a') else fail Mistake.bad_cards
-    chosen = chosen.including(seat)
+  for word in words.filter(word => word != "and") {
+    if not may_run_together(word) { fail Mistake.bad_cards }
+    for byte in word.bytes {
+      seat = cards.Seat.of(Int(byte) - 'a') else fail Mistake.bad_cards
+      chosen = chosen.including(seat)
+    }
   }
 
   if chosen.is_empty() { fail Mistake.bad_cards }
   chosen
+}
+
+// Three or more letters have to be in alphabetical order, with none repeated, so that a word such
+// as "each" isn't taken for cards.
+fn may_run_together(letters: [u8]) -> Bool {
+  letters.size < 3 or every index in 1..letters.size { letters[index - 1] < letters[index] }
 }
 
 fn parse_labels(words: [Str]) -> List<Bool> {

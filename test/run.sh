@@ -34,6 +34,8 @@ done | "$PROGRAM" > out
 
 # A line has no limit on its length.
 { printf 'turn '; head -c 10000000 /dev/zero | tr '\0' a; echo; } | "$PROGRAM" > out
+expect_text 'Name the cards by their letters'
+{ printf 'turn '; yes 'a aa' | head -n 2000000 | tr '\n' ' '; echo; } | "$PROGRAM" > out
 expect_text 'Cards turned: 1 of 1.'
 { printf 'suppose '; yes 'a c are true b false' | head -n 500000 | tr '\n' ' '; echo; } |
   "$PROGRAM" > out

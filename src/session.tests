@@ -495,11 +495,54 @@ test "undo reports a card that's off the table first" {
 test "an undo that would go over the turn limit is refused" {
   var sitting = played(1, 1, ["turn B", "turn A B", "suppose A false"])
   before = copy sitting
-  expect sitting.say(each("undo B", "undo B C"))
+  (undo, advice) = each(("undo B", "undo A B"), ("undo B C", "undo A B C"))
+  expect sitting.say(undo) == """
+    That would leave 2 cards turned, and the limit is 1.
+    To make room, take back more of the move. Type: {advice}
+    """
+  expect sitting.say("turn B")
     == "Only 1 card may be turned at a time. Turned so far: A. Turn a card again to put it back."
   expect sitting == before
   for line in each("undo", "undo A B", "undo A;undo B").split(';') { _ = sitting.say(line) }
   expect sitting.game == played(1, 1, ["turn B"]).game
+}
+
+test "a refused undo says what to type, and that takes the move back" {
+  var sitting = played(1, 1, ["turn A", "turn A B"])
+  expect sitting.say("undo A") == """
+    That would leave 2 cards turned, and the limit is 1.
+    To make room, take back more of the move. Type: undo A B
+    """
+  expect sitting.say("undo A B") == played(1, 1, []).say("turn A")
+  expect sitting.say("undo") == played(1, 1, []).say("show")
+  expect sitting.say("undo") == nothing_to_undo
+}
+
+test "a refused undo lists every card that the move left turned, even if fewer would do" {
+  var sitting = played(5, 42, ["turn A B", "turn A C D"])
+  expect sitting.say("undo A") == """
+    That would leave 4 cards turned, and the limit is 3.
+    To make room, take back more of the move. Type: undo A C D
+    """
+  expect sitting.say("undo C") == played(5, 42, []).say("turn B D")
+  expect sitting.say("undo A") == played(5, 42, []).say("turn A B D")
+  expect sitting.say("turn E").starts_with("Only 3 cards may be turned at a time. Turned so far")
+  expect sitting.say("undo") == played(5, 42, []).say("turn A B")
+}
+
+test "a refused undo lists every named card, and no other that's already been taken back" {
+  var sitting = played(3, 42, ["turn A B", "turn A B C D", "suppose A true"])
+  expect sitting.say("undo e, b and a") == """
+    That would leave 4 cards turned, and the limit is 2.
+    To make room, take back more of the move. Type: undo A B C D E
+    """
+  _ = sitting.say("undo C")
+  expect sitting.say("undo A B") == """
+    That would leave 3 cards turned, and the limit is 2.
+    To make room, take back more of the move. Type: undo A B D
+    """
+  expect sitting.say("undo A B D") == played(3, 42, []).say("turn A B")
+  expect sitting.say("undo") == played(3, 42, []).say("show")
 }
 
 test "only the part that's taken back decides whether there's still something to keep" {

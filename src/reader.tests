@@ -615,8 +615,16 @@ fn Terminal.try_undoing(edit self, edit memory: Memory, named: [Int], turn_limit
     screen.turned[card] = latest.before.turned[card]
   }
 
-  if screen.turned.count(is_turned => is_turned) > turn_limit {
-    expect reply[0].starts_with("Only {turn_limit} card")
+  turn_count = screen.turned.count(is_turned => is_turned)
+  if turn_count > turn_limit {
+    advised = screen.everyone().filter(card => {
+      named.has(card) or (memory.screen.turned[card] and not latest.before.turned[card])
+    })
+
+    expect reply == [
+      "That would leave {turn_count} cards turned, and the limit is {turn_limit}.",
+      "To make room, take back more of the move. Type: undo {advised.map(letter).join(" ")}",
+    ]
     expect read_screen(@type_in("show")) == memory.screen
     return
   }

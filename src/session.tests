@@ -1,3 +1,4 @@
+import random
 import ./samples { ring_deal }
 
 fn ring_session() -> Session {
@@ -543,6 +544,47 @@ test "a refused undo lists every named card, and no other that's already been ta
     """
   expect sitting.say("undo A B D") == played(3, 42, []).say("turn A B")
   expect sitting.say("undo") == played(3, 42, []).say("show")
+}
+
+// Types this undo. If it's refused though it has something to take back, types what the reply says
+// to, which has to give each named card back. Returns whether it came to that.
+fn follows_advice(take sitting: Session, named: CardSet) -> Bool {
+  game = copy sitting.game
+  reply = sitting.say("undo {names(named)}")
+  if reply.starts_with("Level ") or reply.starts_with("Nothing to undo") { return false }
+  expect sitting.game == game
+
+  expect sitting.say(command_in(reply)).starts_with("Level ")
+  before = game.past.last() else panic("there was no move")
+  for seat in named.seats() {
+    expect sitting.game.turned.has(seat) == before.turned.has(seat)
+    expect sitting.game.labeled.has(seat) == before.labeled.has(seat)
+    expect sitting.game.labels.has(seat) == before.labels.has(seat)
+  }
+
+  true
+}
+
+test "whatever was played, typing what a refused undo says gives the named cards back" {
+  level = each(1..=5)
+  var sitting = played(level, 42, []), rng = random.new(level), followed = 0
+  seats = sitting.game.layout().everyone().seats()
+  for _ in 0..100 {
+    // An undo can only go over the limit after a turn that puts cards back and turns others.
+    picked = CardSet.of(rng.sample(seats, sitting.game.deal.turn_limit))
+    swapped = picked.toggling(sitting.game.turned)
+    _ = sitting.say(match rng.below(4) {
+      0 => "{rng.below(2) == 0} {names(picked)}"
+      1 => "undo {letter(seats[rng.below(seats.size)])}"
+      else => if swapped.is_empty() { "reset" } else { "turn {names(swapped)}" }
+    })
+
+    for bits in 1..(1 << seats.size) {
+      if follows_advice(sitting, CardSet { bits: u8(bits) }) { followed += 1 }
+    }
+  }
+
+  expect followed >= 100
 }
 
 test "only the part that's taken back decides whether there's still something to keep" {

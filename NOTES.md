@@ -1,9 +1,7 @@
 # Notes
 
 ## Open questions about the spec
-- What should an `undo` of some cards do if it would go over the turn limit? With a limit of one,
-  `turn A`, `turn A B` and `undo A` would leave both turned. The ticket gives A its face back, but
-  rule 4 forbids that. For now the whole `undo` is refused, with the reply that such a `turn` gets.
+None.
 
 ## Rules that must always hold
 1. I win only when every card has a label, and each label equals the truth of the card's upward
@@ -26,6 +24,8 @@
     lead to.
 14. A move and then `undo` leave every face and label as they were before the move.
 15. An `undo` that names cards changes no other card.
+16. When an `undo` is refused for the turn limit, the command in its reply is accepted, and gives each
+    card that I named the face and label that it had before the latest move.
 
 ## Other rules
 - A sentence that counts a color's true cards counts the card that it's on, if that has the color.
@@ -57,6 +57,9 @@
 - `undo B D` gives those cards the faces and labels that they had before the latest move. What's left
   of that move is still the latest, until nothing is. A named card with no part in what's left stays
   as it is, and if none has a part, the reply names them all.
+- An `undo` that would go over the turn limit is refused whole. The reply says how many cards would
+  lie turned, and gives an `undo` to type. That lists, once each and by letter, every named card and
+  every card that lies turned now but didn't before the latest move, even where fewer would do.
 - `undo` reports mistyped cards, a solved deal and a card that's off the table, in that order, before
   it says that there's nothing to undo. `undo and` is a mistake in typing, and `undo ,` is `undo`.
 - An `undo` leaves the circles listed, and neither adds to the score nor takes from it.

@@ -48,7 +48,7 @@ after `turn A`, `suppose A false` prints this, and then `keep` and `check` win.
 | `circles` | list the paradoxes shown in this deal, and whether each is standing or broken |
 | `hint` | be told one move, and what to type for it, after the reason if it's a label |
 | `undo` | take back the latest move that changed a face or a label, and repeat it to go further back |
-| `undo B D` | take back just those cards' part of that move, unless that would go over the turn limit |
+| `undo B D` | take back just those cards' part of that move, or if that would go over the turn limit, be told an `undo` that fits |
 | `show`, `reset` | see the table again, or put it back as it was dealt |
 | `new`, `new 3`, `new 3 42`, `next` | deal again, at a chosen level, by number, or a level higher |
 | `help`, `quit` | list the commands, or stop |

@@ -49,6 +49,7 @@ pub type Refusal =
   | nothing_to_keep
   | nothing_to_undo
   | not_in_move(CardSet)
+  | no_room_to_undo(turn_count: Int, advised: CardSet)  // An undo of `advised` would fit the limit.
 
 pub type Verdict =
   | won
@@ -223,8 +224,11 @@ pub fn Game.undo(edit self, named: CardSet?) {
   if restored == @position() { fail Refusal.not_in_move(chosen) }
 
   // If turning one card back paid for turning another, undoing just the first can go over the
-  // limit.
-  if restored.turned.size() > @deal.turn_limit { fail Refusal.too_many_turns }
+  // limit. Undoing the others too leaves no card turned that wasn't before, so that always fits.
+  if restored.turned.size() > @deal.turn_limit {
+    advised = chosen.union(@turned.without(before.turned))
+    fail Refusal.no_room_to_undo(restored.turned.size(), advised)
+  }
 
   if restored == before { _ = @past.pop() }
   if restored.turned != @turned { @to_keep = none }

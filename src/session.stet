@@ -199,12 +199,12 @@ fn Session.start(edit self, id: DealId) -> List<Text> {
 fn Session.play(edit self, move: fn(edit Game) fails Refusal) -> List<Text> {
   require not @is_solved
 
-  move(edit @game) catch refusal { return [@refusal_line(refusal)] }
+  move(edit @game) catch refusal { return @refusal_lines(refusal) }
   @table_lines()
 }
 
 fn Session.suppose(edit self, given: Known) -> List<Text> {
-  supposed = @game.suppose(given) catch refusal { return [@refusal_line(refusal)] }
+  supposed = @game.suppose(given) catch refusal { return @refusal_lines(refusal) }
   @suppositions += 1
   narration.tell_supposition(@game.layout(), supposed)
 }
@@ -266,19 +266,23 @@ fn Session.circle_line(self, listed: Circle) -> Text {
   "{names(listed.cited)}, {faces}: {state}."
 }
 
-fn Session.refusal_line(self, refusal: Refusal) -> Text {
+fn Session.refusal_lines(self, refusal: Refusal) -> List<Text> {
   match refusal {
-    :not_on_table => "The cards on the table are {names(@game.layout().everyone())}."
-    :wrong_label_count => "Give one T or F for each of the {@game.deal.cards.size} cards."
-    :nothing_to_keep => "Nothing to keep. Try: suppose A true"
-    :nothing_to_undo => "Nothing to undo."
-    :not_in_move(named) => "Nothing to undo for {names(named)} in the latest move."
+    :not_on_table => ["The cards on the table are {names(@game.layout().everyone())}."]
+    :wrong_label_count => ["Give one T or F for each of the {@game.deal.cards.size} cards."]
+    :nothing_to_keep => ["Nothing to keep. Try: suppose A true"]
+    :nothing_to_undo => ["Nothing to undo."]
+    :not_in_move(named) => ["Nothing to undo for {names(named)} in the latest move."]
+    :no_room_to_undo(turn_count, advised) => [
+      "That would leave {turn_count} cards turned, and the limit is {@game.deal.turn_limit}.",
+      "To make room, take back more of the move. Type: undo {wording.letters(advised)}",
+    ]
     :too_many_turns => {
       limit = "Only {@game.deal.turn_limit.with_noun("card", "cards")} may be turned at a time."
       if @game.turned.is_empty() {
-        limit
+        [limit]
       } else {
-        "{limit} Turned so far: {names(@game.turned)}. Turn a card again to put it back."
+        ["{limit} Turned so far: {names(@game.turned)}. Turn a card again to put it back."]
       }
     }
   }

@@ -5,6 +5,9 @@ import ./game { Game }
 
 pub fn letter(seat: Seat) -> Char { Char('A' + u8(seat)) }
 
+// Returns "A C D", as it's typed in a command.
+pub fn letters(set: CardSet) -> Text { set.seats().map(seat => "{letter(seat)}").join(" ") }
+
 // Returns "A", "A and C" or "A, C and D".
 pub fn names(set: CardSet) -> Text {
   seats = set.seats()

@@ -108,6 +108,10 @@ sentence under those labels. A *circle* is the group of cards that a paradox is 
 - An `undo` is refused just when the deal is solved or there's no move to take back. One that names
   cards is also refused if one isn't on the table, if the move has nothing left to take back for any
   of them, or if it would go over the limit.
+- An `undo` that would go over the limit is answered with the number of cards that would lie turned,
+  and with another `undo`. That one is of just the named cards and those that lie turned now but
+  didn't before the latest move. It's accepted, and gives each named card the face and label that it
+  had before that move. Printing it so that it can be typed back is only tested.
 - An `undo` never changes the list of circles, or the counts of checks, suppositions and hints.
 
 ### Suppositions and hints
@@ -149,7 +153,8 @@ It's proved that this check passes exactly when all four are so, and that no dea
   and `keep` on every layout of 15 deals, to `circles` on every layout of 20, and each label's reason
   in 60.
 - Which reason is given when a command is refused. The test player also checks the reply to each
-  `undo` in 600 random commands on each of 20 deals.
+  `undo` in 600 random commands on each of 20 deals. Another test tries an `undo` of every set of
+  cards after each of 100 random commands at each level, and types in any `undo` that's advised.
 - Each level has the right number of cards and the right turn limit.
 - A level and a number give the same deal from one version to the next. Deal 42 of each level is
   written out in src/dealer.tests, and test/deals.sh has checksums for the tables of 1,000 deals.

@@ -214,6 +214,32 @@ pub fn Game.undo(edit self, named: CardSet?) {
     old @past == if @position() == latest { @past + [latest] } else { @past }
   }
 
+  // An undo that would go over the limit gets advice, and no other does.
+  claim (fails :no_room_to_undo(_, _))
+    == (named is some(asked)
+      and not @is_off_table(asked)
+      and (old @past).last() is some(latest)
+      and (old @position()).restoring(asked, latest).turned.size() > @deal.turn_limit)
+
+  // The undo that's advised is accepted, and takes each named card back to before the latest move.
+  claim if fails :no_room_to_undo(_, advised) {
+    can_undo(self, advised) and named is some(asked) and every seat in 0..max_cards {
+      if asked.has(seat) { @past.last() == undone_to(self, advised, seat) }
+    }
+  }
+
+  // It counts the cards that would lie turned, and adds to the named ones those that the move
+  // turned.
+  claim if fails :no_room_to_undo(turn_count, advised) {
+    named is some(asked)
+      and @past.last() is some(latest)
+      and turn_count == @position().restoring(asked, latest).turned.size()
+      and every seat in 0..max_cards {
+        advised.has(seat)
+          == (asked.has(seat) or (@turned.has(seat) and not latest.turned.has(seat)))
+      }
+  }
+
   chosen = named else CardSet.first(@deal.cards.size)
   if @is_off_table(chosen) { fail Refusal.not_on_table }
   before = @past.last() else fail Refusal.nothing_to_undo
@@ -227,6 +253,7 @@ pub fn Game.undo(edit self, named: CardSet?) {
   // limit. Undoing the others too leaves no card turned that wasn't before, so that always fits.
   if restored.turned.size() > @deal.turn_limit {
     advised = chosen.union(@turned.without(before.turned))
+    proof advice_fits(self, chosen, before, advised)
     fail Refusal.no_room_to_undo(restored.turned.size(), advised)
   }
 
@@ -289,6 +316,22 @@ proof fn restoring_a_part(game: Game, chosen: CardSet, before: Position) {
     == any seat in 0..max_cards { chosen.has(seat) and not card_lies_as(game, before, seat) }
 
   position_is_what_shows(game, restored)
+}
+
+// An undo of more cards is accepted if they include all those that the move turned.
+proof fn advice_fits(game: Game, chosen: CardSet, before: Position, advised: CardSet) {
+  spec restored = game.position().restoring(advised, before)
+
+  require game.past.last() == before, is_legal(before, game.deal), not game.is_off_table(chosen)
+  require any seat in 0..max_cards { chosen.has(seat) and not card_lies_as(game, before, seat) }
+  require advised == chosen.union(game.turned.without(before.turned))
+
+  claim can_undo(game, advised)
+
+  prove restored.turned.without(before.turned).is_empty()
+  prove restored.turned.size() <= before.turned.size()
+  prove not game.is_off_table(advised)
+  prove any seat in 0..max_cards { advised.has(seat) and not card_lies_as(game, before, seat) }
 }
 
 // Every card has a label, and each label equals the truth of its sentence under those labels.

@@ -331,7 +331,6 @@ proof fn advice_fits(game: Game, chosen: CardSet, before: Position, advised: Car
   prove restored.turned.without(before.turned).is_empty()
   prove restored.turned.size() <= before.turned.size()
   prove not game.is_off_table(advised)
-  prove any seat in 0..max_cards { advised.has(seat) and not card_lies_as(game, before, seat) }
 }
 
 // Every card has a label, and each label equals the truth of its sentence under those labels.

@@ -59,6 +59,9 @@ line a mistake in typing, and nothing changes. Two letters may run together in a
 separate words may name cards in any order, or twice. The game can't always tell a word from
 letters: one such as `ace` or `be` is still read as cards. The rule doesn't apply to `label`'s marks.
 
+In `circles`, "broken" means only that a cited card now shows its other face. The same cards may
+still contradict one another, so use `check` to find out.
+
 ## What's proved
 The proofs start from a command that has been read, and stop before its reply is put into words.
 They say nothing of a call that crashes or never ends, except where that's stated.

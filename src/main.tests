@@ -50,6 +50,10 @@ test "a wrong option is refused" with scenarios {
   })
 }
 
+test "an option that's out of range is named" with scenarios {
+  with_game(() => { expect run_command("--level 6").stderr.contains("--level") })
+}
+
 test "no line is wider than 80 columns" with scenarios {
   with_game(() => {
     played = run_command("--level 5 --deal 2", input: "help\nturn a b\nwhy\nturn c d\n")
@@ -87,5 +91,101 @@ test "such a word is reported before a card that's off the table, or a solved de
     expect last_reply(deal, win).contains("You win, with 1 check, 1 supposition and no hints!")
     expect last_reply(deal, win + ["undo bad"]) == bad_cards
     expect last_reply(deal, win + ["undo abd"]).starts_with("This deal is solved.")
+  })
+}
+
+test "a deal can be won with flip and why, and every check on the way is counted" with scenarios {
+  with_game(() => {
+    deal = "--level 1 --deal 1"
+    lines = ["turn A B", "flip A", "true D", "why", "label TTFF", "check", "label f, f f t", "why"]
+    expect last_reply(deal, lines[..1]) == "Only 1 card may be turned at a time."
+    expect last_reply(deal, lines[..4])
+      == "No paradox now! These faces can be labeled. Still to label: A, B and C."
+    expect last_reply(deal, lines[..6]) == """
+      No paradox now, but these labels don't work:
+        C is labeled false, but under your labels its claim is true.
+      """
+    expect last_reply(deal, lines) == """
+      The table agrees with itself.
+      You win, with 3 checks and no hints!
+      Type next for level 2, or new for another like this.
+      """
+  })
+}
+
+test "a mistyped label, new or next is told how to type it" with scenarios {
+  with_game(() => {
+    for line in ["label true false", "label"] {
+      expect last_reply("--deal 1", [line])
+        == "Give T or F for each card in order, as in: label TFFT"
+    }
+
+    for line in ["new 6", "new 1 4294967296", "new 1 2 3"] {
+      expect last_reply("--deal 1", [line])
+        == "Give a level from 1 to 5 and perhaps a deal's number, as in: new 3 1234"
+    }
+
+    expect last_reply("--deal 1", ["next 2"]) == "That command takes nothing after it."
+  })
+}
+
+test "a deal that's solved at the last level offers only new, and can be shown" with scenarios {
+  with_game(() => {
+    deal = "--level 5 --deal 42"
+    win = ["turn B", "hint", "turn A B E F", "label TFFFTTFF", "check"]
+    expect last_reply(deal, win) == """
+      The table agrees with itself.
+      You win, with 1 check and 1 hint!
+      Type new for another deal.
+      """
+    line = each("turn A", "false A", "clear H", "label T", "reset", "check", "hint")
+    expect last_reply(deal, win + [line]) == "This deal is solved. Type new for another deal."
+    expect last_reply(deal, win + [line, "show"]) == last_reply(deal, win[..4])
+  })
+}
+
+test "turning a card whose faces mean the same breaks a circle, and mends nothing" with scenarios {
+  with_game(() => {
+    deal = "--level 1 --deal 22"
+    expect last_reply(deal, ["turn B", "circles"]) == "B, C and D, as dealt: broken."
+    expect last_reply(deal, ["turn B", "check"]).starts_with("Paradox! B, C and D can't all be")
+    expect last_reply(deal, ["turn B", "check", "circles"]) == """
+      B, C and D, as dealt: broken.
+      B, C and D, with B turned: standing.
+      """
+  })
+}
+
+test "a hint's reason can branch twice, and its long lines are broken" with scenarios {
+  with_game(() => {
+    expect last_reply("--level 5 --deal 234", ["turn def", "hint"]) == """
+        Suppose A is false.
+          With A false, D's claim fails, so D is false.
+          Suppose C is true.
+            Suppose G is true.
+              G is true, so its claim holds. That makes H true.
+              With G true, H's claim fails, yet H is true. Contradiction!
+            Suppose instead that G is false.
+              G is false, so its claim fails. That makes H false.
+              H is false, so its claim fails. With G false, that makes E true.
+              C is true, so its claim holds. With E true and D false, that makes F
+                false.
+              With C and E true and D and F false, F's claim holds, yet F is false.
+                Contradiction!
+          Suppose instead that C is false.
+            With C and D false, C's claim holds, yet C is false. Contradiction!
+      Hint: A is true. Type: true A
+      """
+  })
+}
+
+test "new drops an unsolved deal without asking, and the largest number can be won" with scenarios {
+  with_game(() => {
+    deal = "--level 2 --deal 7"
+    lines = ["turn D", "label TTFFT", "new 1 4294967295", "undo", "turn C", "label TTTF", "check"]
+    expect last_reply(deal, lines[..3])
+      .starts_with("Level 1, deal 4294967295. Cards turned: 0 of 1.")
+    expect last_reply(deal, lines[..4]) == "Nothing to undo."
+    expect last_reply(deal, lines).contains("\nYou win, with 1 check and no hints!\n")
   })
 }

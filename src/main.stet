@@ -5,6 +5,7 @@ import cli
 import io
 import ./commands
 import ./dealer { DealId, Level }
+import ./replies
 import ./session { Session }
 import ./wording
 
@@ -31,7 +32,7 @@ fn print_reply(lines: [Text]) {
 fn play(options: Options) {
   var sitting =
     Session.new(DealId { level: options.level, number: options.deal else random_deal_number() })
-  print_reply(session.introduction())
+  print_reply(replies.introduction())
   print_reply(sitting.opening())
 
   var input = io.stdin()

@@ -6,56 +6,22 @@ import ./dealer { DealId, last_level }
 import ./game { Game, Refusal, can_undo, card_lies_as, is_won, lies_as, undone_to }
 import ./narration
 import ./paradox { is_paradox }
+import ./replies
+import ./score { Score }
 import ./supposition
 import ./walk { Known }
-import ./wording { letter, names }
 
 pub type Session {
   id: DealId,
   game: Game,
   circles: List<Circle> = [],  // the paradoxes shown in this deal, oldest first
   is_solved: Bool = false,
-  checks: Int = 0,
-  suppositions: Int = 0,
-  hints: Int = 0,
+  score: Score = Score {},
 }
   // A deal only counts as solved while its table agrees with itself.
   claim if @is_solved { is_won(@game) }
   // Every listed circle is a real contradiction among this deal's cards.
   claim every listed in @circles { listed.is_contradiction_in(@game.deal.cards) }
-
-const welcome = """
-  SEE OTHER SIDE
-
-  The cards lie in a ring, and make claims about one another. Only the upward
-  faces count. Turn some cards over, then label every card true or false, so that
-  each card labeled true tells the truth and each card labeled false lies.
-  """
-
-const help = """
-  turn B          turn a card over, or back again, which returns the turn
-  true A C        label cards true
-  false B D       label cards false
-  label TFFT      label every card at once, starting from A
-  clear A         take labels off
-  suppose A true  see what follows from labels, such as "A C true B false"
-  keep            put the latest supposition's labels on their cards
-  check           win if the table agrees with itself, or else see why it doesn't
-  circles         list the paradoxes that you've met, and which still stand
-  hint            give away one move, with its reason if it's a label
-  show            show the table again
-  undo            take back the latest move, or with "undo B", B's part of it
-  reset           put the cards back as they were dealt
-  new             deal again: "new 3" is level 3 of 5, and "new 3 42" its deal 42
-  next            deal at the next level
-  quit            stop playing
-
-  A card that counts its own color counts itself too.
-  """
-
-fn lines_of(text: Str) -> List<Text> { text.lines().map(line => copy line) }
-
-pub fn introduction() -> List<Text> { lines_of(welcome) }
 
 pub fn Session.new(id: DealId) -> Session {
   claim is_fresh(result, id) and result.game.deal == dealer.deal(id)
@@ -65,13 +31,7 @@ pub fn Session.new(id: DealId) -> Session {
   sitting
 }
 
-// Shows a fresh deal, and why it's a paradox.
-pub fn Session.opening(self) -> List<Text> {
-  @table_lines()
-    + [""]
-    + @verdict_lines()
-    + ["", "Try: turn B, suppose A true, true A C, false D, check, hint, or help."]
-}
+pub fn Session.opening(self) -> List<Text> { replies.opening(@id, @game) }
 
 // `fresh_number` is the deal to use if the command asks for a new one and doesn't say which.
 pub fn Session.respond(edit self, command: Command, fresh_number: u32) -> List<Text> {
@@ -111,8 +71,13 @@ pub fn Session.respond(edit self, command: Command, fresh_number: u32) -> List<T
   claim if @is_solved and not old @is_solved { command is :check }
 
   // The reply is about the table as it now lies.
-  claim if is_allowed(old self, command) or command is :show { result == @table_lines() }
-  claim if command is :check and not old @is_solved { result == @verdict_lines() }
+  claim if is_allowed(old self, command) or command is :show {
+    result == replies.shown_table(@id, @game)
+  }
+
+  claim if command is :check and not old @is_solved {
+    result == replies.verdict(@id, @game, @score)
+  }
 
   // Looking at the table, or asking about it, leaves it as it is.
   claim if command is :check | :hint { @id == old @id and @game == old @game }
@@ -124,8 +89,9 @@ pub fn Session.respond(edit self, command: Command, fresh_number: u32) -> List<T
       self == old self
     } else {
       supposed = supposition.follow(old @game.layout(), given)
-      self == Session { ..old self, game: @game, suppositions: @suppositions }
-        and @suppositions == old @suppositions + 1
+      self == Session { ..old self, game: @game, score: @score }
+        and @score == Score { ..old @score, suppositions: @score.suppositions }
+        and @score.suppositions == old @score.suppositions + 1
         and is_after(old @game, command, @game)
         and @game.past == old @game.past
         and @game.to_keep == (if supposed.clash is none { supposed.known } else { none })
@@ -171,7 +137,7 @@ pub fn Session.respond(edit self, command: Command, fresh_number: u32) -> List<T
         | :check
         | :hint
         | :undo(_)
-        | :reset if @is_solved => ["This deal is solved. {@what_next()}"]
+        | :reset if @is_solved => replies.already_solved(@id)
     :turn(chosen) => @play(game => game.turn(chosen))
     :label(chosen, label) => @play(game => game.label(chosen, label))
     :label_all(labels) => @play(game => game.label_all(labels))
@@ -180,14 +146,14 @@ pub fn Session.respond(edit self, command: Command, fresh_number: u32) -> List<T
     :undo(named) => @play(game => game.undo(named))
     :suppose(given) => @suppose(given)
     :check => @check()
-    :circles => @circles.map(listed => @circle_line(listed))
+    :circles => replies.circles(@game, @circles)
     :hint => @hint()
-    :show => @table_lines()
+    :show => replies.shown_table(@id, @game)
     :new(level, number) =>
       @start(DealId { level: level else @id.level, number: number else fresh_number })
     :next => @start(DealId { level: min(@id.level + 1, last_level), number: fresh_number })
-    :help => lines_of(help)
-    :quit => ["Goodbye."]
+    :help => replies.help()
+    :quit => replies.goodbye()
   }
 }
 
@@ -199,22 +165,22 @@ fn Session.start(edit self, id: DealId) -> List<Text> {
 fn Session.play(edit self, move: fn(edit Game) fails Refusal) -> List<Text> {
   require not @is_solved
 
-  move(edit @game) catch refusal { return @refusal_lines(refusal) }
-  @table_lines()
+  move(edit @game) catch refusal { return replies.refusal(@game, refusal) }
+  replies.shown_table(@id, @game)
 }
 
 fn Session.suppose(edit self, given: Known) -> List<Text> {
-  supposed = @game.suppose(given) catch refusal { return @refusal_lines(refusal) }
-  @suppositions += 1
+  supposed = @game.suppose(given) catch refusal { return replies.refusal(@game, refusal) }
+  @score.suppositions += 1
   narration.tell_supposition(@game.layout(), supposed)
 }
 
 fn Session.check(edit self) -> List<Text> {
   claim @is_solved == is_won(@game)
 
-  @checks += 1
+  @score.checks += 1
   @judge()
-  @verdict_lines()
+  replies.verdict(@id, @game, @score)
 }
 
 // Records the verdict that the opening or a check is about to show.
@@ -226,79 +192,8 @@ fn Session.judge(edit self) {
 
 fn Session.hint(edit self) -> List<Text> {
   hint = @game.hint()
-  if hint is not :check { @hints += 1 }
-  match hint {
-    :turn_back(seat) => ["Hint: {letter(seat)} has to go back. Type: turn {letter(seat)}"]
-    :turn(seat) => ["Hint: {letter(seat)} has to be turned. Type: turn {letter(seat)}"]
-    :label(seat, label) => narration.reason(@game.layout(), @game.labels_before(seat), seat, label)
-      + ["Hint: {letter(seat)} is {label}. Type: {label} {letter(seat)}"]
-    :check => ["There's nothing left to change. Type check."]
-  }
-}
-
-fn Session.score(self) -> Text {
-  hints = if @hints == 0 { "no hints" } else { @hints.with_noun("hint", "hints") }
-  checks = @checks.with_noun("check", "checks")
-  if @suppositions == 0 { return "{checks} and {hints}" }
-  "{checks}, {@suppositions.with_noun("supposition", "suppositions")} and {hints}"
-}
-
-fn Session.verdict_lines(self) -> List<Text> {
-  match @game.verdict() {
-    :won => ["The table agrees with itself.", "You win, with {@score()}!", @what_next()]
-    :paradox(circle) => narration.explain(@game.layout(), circle)
-    :unlabeled(missing) => [
-      "No paradox now! These faces can be labeled. Still to label: {names(missing)}.",
-    ]
-    :mislabeled(wrong) => ["No paradox now, but these labels don't work:"]
-      + wrong.seats().map(seat => @mismatch_line(seat))
-  }
-}
-
-fn Session.mismatch_line(self, seat: Seat) -> Text {
-  label = @game.labels.has(seat)
-  "  {letter(seat)} is labeled {label}, but under your labels its claim is {not label}."
-}
-
-fn Session.circle_line(self, listed: Circle) -> Text {
-  faces = if listed.turned.is_empty() { "as dealt" } else { "with {names(listed.turned)} turned" }
-  state = if listed.is_standing(@game.layout()) { "standing" } else { "broken" }
-  "{names(listed.cited)}, {faces}: {state}."
-}
-
-fn Session.refusal_lines(self, refusal: Refusal) -> List<Text> {
-  match refusal {
-    :not_on_table => ["The cards on the table are {names(@game.layout().everyone())}."]
-    :wrong_label_count => ["Give one T or F for each of the {@game.deal.cards.size} cards."]
-    :nothing_to_keep => ["Nothing to keep. Try: suppose A true"]
-    :nothing_to_undo => ["Nothing to undo."]
-    :not_in_move(named) => ["Nothing to undo for {names(named)} in the latest move."]
-    :no_room_to_undo(turn_count, advised) => [
-      "That would leave {turn_count} cards turned, and the limit is {@game.deal.turn_limit}.",
-      "To make room, take back more of the move. Type: undo {wording.letters(advised)}",
-    ]
-    :too_many_turns => {
-      limit = "Only {@game.deal.turn_limit.with_noun("card", "cards")} may be turned at a time."
-      if @game.turned.is_empty() {
-        [limit]
-      } else {
-        ["{limit} Turned so far: {names(@game.turned)}. Turn a card again to put it back."]
-      }
-    }
-  }
-}
-
-fn Session.what_next(self) -> Text {
-  if @id.level == last_level {
-    "Type new for another deal."
-  } else {
-    "Type next for level {@id.level + 1}, or new for another like this."
-  }
-}
-
-fn Session.table_lines(self) -> List<Text> {
-  heading = "Level {@id.level}, deal {@id.number}. Cards turned: {@game.turned.size()} of {@game.deal.turn_limit}."
-  [heading, ""] + wording.table_lines(@game)
+  if hint is not :check { @score.hints += 1 }
+  replies.hint(@game, hint)
 }
 
 // There are no dead ends: whatever has been played, three commands win. This is here to be proved,
@@ -382,9 +277,7 @@ pub proof fn standing_means_paradox(sitting: Session) {
 pub spec fn is_fresh(sitting: Session, id: DealId) -> Bool {
   sitting.id == id
     and not sitting.is_solved
-    and sitting.checks == 0
-    and sitting.suppositions == 0
-    and sitting.hints == 0
+    and sitting.score == Score {}
     and sitting.game.turned.is_empty()
     and sitting.game.labeled.is_empty()
     and sitting.game.to_keep is none

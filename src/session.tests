@@ -1,5 +1,6 @@
 import random
 import ./samples { ring_deal }
+import ./wording { letter, names }
 
 fn ring_session() -> Session {
   Session { id: DealId { level: 1, number: 0 }, game: Game.new(ring_deal()) }
@@ -166,7 +167,7 @@ test "typing what the hints say wins, with one hint for each thing that's wrong"
   for _ in 0..wrong { _ = sitting.say(command_in(sitting.say("hint"))) }
 
   expect sitting.say("hint") == "There's nothing left to change. Type check."
-  expect sitting.say("check").contains("You win") and sitting.hints == wrong
+  expect sitting.say("check").contains("You win") and sitting.score.hints == wrong
 }
 
 test "each example in the help can be typed in" {

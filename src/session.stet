@@ -1,4 +1,6 @@
 // A sitting at the table: it takes commands, and returns the lines to print.
+part session_spec, session_theorems
+
 import ./cards { CardSet, Seat, max_cards }
 import ./circle { Circle }
 import ./commands { Command }
@@ -194,144 +196,4 @@ fn Session.hint(edit self) -> List<Text> {
   hint = @game.hint()
   if hint is not :check { @score.hints += 1 }
   replies.hint(@game, hint)
-}
-
-// There are no dead ends: whatever has been played, three commands win. This is here to be proved,
-// and the game doesn't call it.
-pub fn can_still_be_won(take sitting: Session) -> Bool {
-  claim result
-
-  if sitting.is_solved { return true }
-  repair = sitting.game.deal.repair
-  labels = List.filled_by(sitting.game.deal.cards.size, seat => repair.labels.has(seat))
-  _ = sitting.respond(:turn(sitting.game.turned.toggling(repair.turned)), 0)
-  proof cards.same_cards_are_equal(sitting.game.turned, repair.turned)
-  _ = sitting.respond(:label_all(labels), 0)
-  proof cards.same_cards_are_equal(sitting.game.turned, repair.turned)
-  proof game.repair_wins(sitting.game)
-  _ = sitting.respond(:check, 0)
-  sitting.is_solved
-}
-
-// After "Every card agrees", keep and check win. This too is only here to be proved.
-pub fn agreement_wins(take sitting: Session, given: Known) -> Bool {
-  proved require not sitting.is_solved
-  proved require given.cards().without(sitting.game.layout().everyone()).is_empty()
-  claim result
-
-  layout = sitting.game.layout()
-  supposed = supposition.follow(layout, given)
-  if supposed.clash is not none or not supposed.open_cards(layout).is_empty() { return true }
-  _ = sitting.respond(:suppose(given), 0)
-  spec before = sitting.game
-  _ = sitting.respond(:keep, 0)
-  proof keeping_every_label_wins(before, supposed.known, sitting.game)
-  _ = sitting.respond(:check, 0)
-  sitting.is_solved
-}
-
-proof fn keeping_every_label_wins(before: Game, known: Known, after: Game) {
-  require before.to_keep == known, is_after(before, :keep, after)
-  require before.layout().everyone().without(known.cards()).is_empty()
-  claim is_won(after)
-
-  cards.same_cards_are_equal(after.turned, before.turned)
-  cards.same_cards_are_equal(after.labels, known.trues)
-}
-
-// A move and then undo leave every face and label as they were, and the earlier moves still to take
-// back. This too is only here to be proved.
-pub fn undo_takes_back(take sitting: Session, move: Command) -> Bool {
-  proved require is_move(move)
-  claim result
-
-  before = copy sitting.game
-  _ = sitting.respond(move, 0)
-  if look_alike(sitting.game, before) { return true }
-  prove sitting.game.past.last() == before.position()
-  prove is_allowed(sitting, :undo(none))
-  _ = sitting.respond(:undo(none), 0)
-  prove lies_as(sitting.game, before.position())
-  proof game.position_is_what_shows(sitting.game, before.position())
-  look_alike(sitting.game, before) and sitting.game.past == before.past
-}
-
-fn look_alike(a: Game, b: Game) -> Bool {
-  every seat in 0..max_cards {
-    a.turned.has(seat) == b.turned.has(seat) and a.label_of(seat) == b.label_of(seat)
-  }
-}
-
-// While any listed circle is standing, the table is a paradox.
-pub proof fn standing_means_paradox(sitting: Session) {
-  spec layout = sitting.game.layout()
-  claim every listed in sitting.circles {
-    if listed.is_standing(layout) { is_paradox(layout) }
-  }
-}
-
-// The rest of this file says what the commands do, in the terms that the claims use.
-
-// The session is at this id, with nothing turned, labeled, supposed, counted or to undo, and only
-// the opening's circle listed.
-pub spec fn is_fresh(sitting: Session, id: DealId) -> Bool {
-  sitting.id == id
-    and not sitting.is_solved
-    and sitting.score == Score {}
-    and sitting.game.turned.is_empty()
-    and sitting.game.labeled.is_empty()
-    and sitting.game.to_keep is none
-    and sitting.game.past.is_empty()
-    and sitting.game.verdict() is :paradox(cited)
-    and sitting.circles == [Circle { cited, turned: CardSet {} }]
-}
-
-pub spec fn is_move(command: Command) -> Bool {
-  command is :turn(_) | :label(_, _) | :label_all(_) | :keep | :reset
-}
-
-pub spec fn is_allowed(sitting: Session, move: Command) -> Bool {
-  game = sitting.game
-  not sitting.is_solved and match move {
-    :turn(chosen) =>
-      are_on_table(game, chosen) and game.turned.toggling(chosen).size() <= game.deal.turn_limit
-    :label(chosen, _) => are_on_table(game, chosen)
-    :label_all(labels) => labels.size == game.deal.cards.size
-    :keep => game.to_keep is not none
-    :reset => true
-    :undo(named) => can_undo(game, named)
-    else => false
-  }
-}
-
-spec fn are_on_table(game: Game, chosen: CardSet) -> Bool {
-  every seat in game.deal.cards.size..max_cards { not chosen.has(seat) }
-}
-
-// The cards are the same, and each lies and is labeled as the move leaves it.
-pub spec fn is_after(before: Game, move: Command, after: Game) -> Bool {
-  after.deal == before.deal and every seat in 0..max_cards {
-    after.turned.has(seat) == is_turned_after(before, move, seat)
-      and after.label_of(seat) == label_after(before, move, seat)
-  }
-}
-
-spec fn is_turned_after(game: Game, move: Command, seat: Seat) -> Bool {
-  match move {
-    :turn(chosen) if chosen.has(seat) => not game.turned.has(seat)
-    :reset => false
-    :undo(named) => undone_to(game, named, seat).turned.has(seat)
-    else => game.turned.has(seat)
-  }
-}
-
-spec fn label_after(game: Game, move: Command, seat: Seat) -> Bool? {
-  match move {
-    :label(chosen, label) if chosen.has(seat) => label
-    :label_all(labels) => labels.get(seat)
-    :keep if game.to_keep is some(known) => known.label_of(seat) else game.label_of(seat)
-    :reset => none
-    :undo(named) => undone_to(game, named, seat).label_of(seat)
-    else => game.label_of(seat)
-  }
 }

@@ -90,6 +90,8 @@ fn what_next(id: DealId) -> Text {
 }
 
 pub fn hint(game: Game, move: Hint) -> List<Text> {
+  proved require move == game.hint()
+
   match move {
     :turn_back(seat) => ["Hint: {letter(seat)} has to go back. Type: turn {letter(seat)}"]
     :turn(seat) => ["Hint: {letter(seat)} has to be turned. Type: turn {letter(seat)}"]

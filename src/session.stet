@@ -37,29 +37,30 @@ pub fn Session.opening(self) -> List<Text> { replies.opening(@id, @game) }
 
 // `fresh_number` is the deal to use if the command asks for a new one and doesn't say which.
 pub fn Session.respond(edit self, command: Command, fresh_number: u32) -> List<Text> {
-  // A move or an undo that's refused changes nothing, and any other does just what it says.
-  claim if (is_move(command) or command is :undo(_)) and not is_allowed(old self, command) {
-    self == old self
+  spec is_played = is_accepted(old self, command) and command is not :new(_, _) | :next
+
+  // A command that's refused, or that only looks, changes nothing.
+  claim if not is_accepted(old self, command) or only_looks(command) { self == old self }
+
+  // `new` and `next` start afresh, with the dealer's cards.
+  claim if deal_asked_for(old @id, command, fresh_number) is some(id) {
+    is_fresh(self, id) and @game.deal == dealer.deal(id)
   }
 
-  claim if is_allowed(old self, command) {
-    self == Session { ..old self, game: @game } and is_after(old @game, command, @game)
-  } by {
+  // Any other command stays in this deal, and does to each part of it what the spec says.
+  claim if is_played { @id == old @id and cards_follow(old @game, command, @game) } by {
     // Taking the commands one at a time keeps this proof quick.
     cases command
   }
 
-  // A move is remembered exactly when it changes a card.
-  claim if is_move(command) {
-    before = old @game.position()
-    @game.past
-      == if @game.position() == before { old @game.past } else { old @game.past + [before] }
-  }
+  claim if is_played { past_follows(old @game, command, @game) }
+  claim if is_played { to_keep_follows(old @game, command, @game) }
+  claim if is_played { circles_follow(old self, command, self) }
+  claim if is_played { score_follows(old self, command, self) }
 
-  // An undo forgets the latest move once nothing is left of it, and no other.
-  claim if command is :undo(_) and (old @game.past).last() is some(before) {
-    old @game.past == if @game.position() == before { @game.past + [before] } else { @game.past }
-  }
+  // A check wins exactly when the table agrees with itself, and nothing else wins.
+  claim if command is :check { @is_solved == is_won(old @game) }
+  claim if @is_solved and not old @is_solved { command is :check }
 
   // An undo that names cards changes no other card.
   claim if command is :undo(some(named)) {
@@ -68,78 +69,16 @@ pub fn Session.respond(edit self, command: Command, fresh_number: u32) -> List<T
     }
   }
 
-  // A check wins exactly when the table agrees with itself, and nothing else wins.
-  claim if command is :check { @is_solved == is_won(old @game) }
-  claim if @is_solved and not old @is_solved { command is :check }
-
   // The reply is about the table as it now lies.
-  claim if is_allowed(old self, command) or command is :show {
-    result == replies.shown_table(@id, @game)
+  claim if is_played and shows_table(command) { result == replies.shown_table(@id, @game) }
+  claim if is_played and command is :check { result == replies.verdict(@id, @game, @score) }
+  claim if is_played and command is :suppose(given) {
+    result == narration.tell_supposition(@game.layout(), supposition.follow(@game.layout(), given))
   }
 
-  claim if command is :check and not old @is_solved {
-    result == replies.verdict(@id, @game, @score)
-  }
-
-  // Looking at the table, or asking about it, leaves it as it is.
-  claim if command is :check | :hint { @id == old @id and @game == old @game }
-  claim if command is :circles | :show | :help | :quit { self == old self }
-
-  // A supposition that's accepted is counted, and changes only what there is to keep.
-  claim if command is :suppose(given) {
-    if old @is_solved or not are_on_table(old @game, given.cards()) {
-      self == old self
-    } else {
-      supposed = supposition.follow(old @game.layout(), given)
-      self == Session { ..old self, game: @game, score: @score }
-        and @score == Score { ..old @score, suppositions: @score.suppositions }
-        and @score.suppositions == old @score.suppositions + 1
-        and is_after(old @game, command, @game)
-        and @game.past == old @game.past
-        and @game.to_keep == (if supposed.clash is none { supposed.known } else { none })
-        and result == narration.tell_supposition(@game.layout(), supposed)
-    }
-  }
-
-  // Within a deal, only a check's paradox joins the circles: at the end, and only if it's new.
-  claim if command is not :new(_, _) | :next {
-    if command is :check and @game.verdict() is :paradox(cited) {
-      shown = Circle.of(@game.layout(), cited)
-      @circles == if (old @circles).has(shown) { old @circles } else { old @circles + [shown] }
-    } else {
-      @circles == old @circles
-    }
-  }
-
-  // An accepted turn or reset leaves nothing to keep, and so does an undo that turns a card.
-  // Otherwise only a supposition or a new deal changes what there is.
-  claim if command is not :suppose(_) | :new(_, _) | :next {
-    is_dropped = (command is :turn(_) | :reset and is_allowed(old self, command))
-      or (command is :undo(_) and @game.turned != old @game.turned)
-    @game.to_keep == if is_dropped { none } else { old @game.to_keep }
-  }
-
-  // Only a new deal replaces a solved table.
-  claim if old @is_solved and command is not :new(_, _) | :next { self == old self }
-  claim if command is :new(level, number) {
-    is_fresh(self, DealId { level: level else old @id.level, number: number else fresh_number })
-  }
-
-  claim if command is :new(_, _) | :next { @game.deal == dealer.deal(@id) }
-  claim if command is :next {
-    is_fresh(self, DealId { level: min(old @id.level + 1, last_level), number: fresh_number })
-  }
+  if @is_solved and needs_unsolved_deal(command) { return replies.already_solved(@id) }
 
   match command {
-    :turn(_)
-        | :label(_, _)
-        | :label_all(_)
-        | :suppose(_)
-        | :keep
-        | :check
-        | :hint
-        | :undo(_)
-        | :reset if @is_solved => replies.already_solved(@id)
     :turn(chosen) => @play(game => game.turn(chosen))
     :label(chosen, label) => @play(game => game.label(chosen, label))
     :label_all(labels) => @play(game => game.label_all(labels))
@@ -157,6 +96,12 @@ pub fn Session.respond(edit self, command: Command, fresh_number: u32) -> List<T
     :help => replies.help()
     :quit => replies.goodbye()
   }
+}
+
+table needs_unsolved_deal(command: Command) -> Bool {
+  :turn(_) or :label(_, _) or :label_all(_) or :keep or :reset => true
+  :undo(_) or :suppose(_) or :check or :hint                   => true
+  :circles or :show or :new(_, _) or :next or :help or :quit   => false
 }
 
 fn Session.start(edit self, id: DealId) -> List<Text> {

@@ -36,7 +36,7 @@ pub fn agreement_wins(take sitting: Session, given: Known) -> Bool {
 }
 
 proof fn keeping_every_label_wins(before: Game, known: Known, after: Game) {
-  require before.to_keep == known, is_after(before, :keep, after)
+  require before.to_keep == known, cards_follow(before, :keep, after)
   require before.layout().everyone().without(known.cards()).is_empty()
   claim is_won(after)
 
@@ -54,7 +54,7 @@ pub fn undo_takes_back(take sitting: Session, move: Command) -> Bool {
   _ = sitting.respond(move, 0)
   if look_alike(sitting.game, before) { return true }
   prove sitting.game.past.last() == before.position()
-  prove is_allowed(sitting, :undo(none))
+  prove is_accepted(sitting, :undo(none))
   _ = sitting.respond(:undo(none), 0)
   prove lies_as(sitting.game, before.position())
   proof game.position_is_what_shows(sitting.game, before.position())

@@ -8,34 +8,25 @@ import ./walk { Known, is_forced }
 
 pub type Game {
   pub readonly deal: Deal,
-  pub readonly turned: CardSet = CardSet {},
-  pub readonly labeled: CardSet = CardSet {},
-  pub readonly labels: Labels = Labels {},
+  pub readonly position: Position = Position {},
   pub readonly to_keep: Known? = none,     // the labels that the latest supposition reached
   pub readonly past: List<Position> = [],  // the table before each move, oldest first
 }
-  // The player never has more cards turned than the limit.
-  claim @turned.size() <= @deal.turn_limit
-  // Only cards on the table are turned or labeled.
-  claim @turned.union(@labeled).without(CardSet.first(@deal.cards.size)).is_empty()
-  // Only a card that has a label counts as true.
-  claim @labels.without(@labeled).is_empty()
+  // The table is legal, and so is each one that an undo can bring back.
+  claim is_legal(@position, @deal)
+  claim every earlier in @past { is_legal(earlier, @deal) }
   // The labels to keep are for cards on the table. If every card has one, they work as it now lies.
   claim if @to_keep is some(known) {
-    can_be_kept(Layout { cards: @deal.cards, turned: @turned }, known)
+    can_be_kept(Layout { cards: @deal.cards, turned: @position.turned }, known)
   }
-  // The first three hold of each table that an undo can bring back.
-  claim every earlier in @past { is_legal(earlier, @deal) }
   // Every move that's remembered has something left to take back.
   claim every index in 1..@past.size { @past[index - 1] != @past[index] }
-  claim @past.last() != Position { turned: @turned, labeled: @labeled, labels: @labels }
+  claim @past.last() != @position
   // Taking them all back leaves the table as it was dealt.
-  claim if @past.first() is some(first) {
-    first == Position {}
-  } else {
-    @turned.is_empty() and @labeled.is_empty()
-  }
+  claim (@past.first() else @position) == Position {}
 
+// No more cards are turned than the limit, only cards on the table are turned or labeled, and only
+// a card that has a label counts as true.
 spec fn is_legal(position: Position, deal: Deal) -> Bool {
   position.turned.size() <= deal.turn_limit
     and position.turned.union(position.labeled).without(CardSet.first(deal.cards.size)).is_empty()
@@ -65,17 +56,15 @@ pub fn Game.new(take deal: Deal) -> Game {
 
 pub fn Game.layout(self) -> Layout {
   // The claims on wins and paradoxes are about this layout, so it has to be the table as it lies.
-  claim result.cards == @deal.cards and result.turned == @turned
+  claim result.cards == @deal.cards and result.turned == @position.turned
 
-  Layout { cards: @deal.cards, turned: @turned }
-}
-
-pub fn Game.position(self) -> Position {
-  Position { turned: @turned, labeled: @labeled, labels: @labels }
+  Layout { cards: @deal.cards, turned: @position.turned }
 }
 
 pub fn Game.label_of(self, seat: Seat) -> Bool? {
-  if @labeled.has(seat) { @labels.has(seat) } else { none }
+  claim result == @position.label_of(seat)
+
+  if @position.labeled.has(seat) { @position.labels.has(seat) } else { none }
 }
 
 // Returns the labels of the cards that are earlier by letter.
@@ -84,8 +73,8 @@ pub fn Game.labels_before(self, seat: Seat) -> Known {
     result.label_of(other) == if other < seat { @label_of(other) } else { none }
   }
 
-  earlier = @labeled.within(CardSet.first(seat))
-  Known { trues: earlier.within(@labels), falses: earlier.without(@labels) }
+  earlier = @position.labeled.within(CardSet.first(seat))
+  Known { trues: earlier.within(@position.labels), falses: earlier.without(@position.labels) }
 }
 
 // Whether any of the chosen cards isn't in this deal.
@@ -96,44 +85,44 @@ fn Game.is_off_table(self, chosen: CardSet) -> Bool {
 // Every move goes through here. If it changes nothing, there's nothing to take back.
 fn Game.move_to(edit self, next: Position) {
   proved require is_legal(next, @deal)
-  proved require next.turned == @turned or @to_keep is none
-  claim @turned == next.turned and @labeled == next.labeled and @labels == next.labels
-  claim @deal == old @deal and @to_keep == old @to_keep
-  claim @past == if next == old @position() { old @past } else { old @past + [old @position()] }
+  proved require next.turned == @position.turned or @to_keep is none
+  claim @position == next and @deal == old @deal and @to_keep == old @to_keep
+  claim @past == if next == old @position { old @past } else { old @past + [old @position] }
 
-  if next == @position() { return }
-  @past.push(@position())
-  @turned = next.turned
-  @labeled = next.labeled
-  @labels = next.labels
+  if next == @position { return }
+  @past.push(@position)
+  @position = next
 }
 
 // Turns the cards over all at once, so that turning one back pays for turning another.
 pub fn Game.turn(edit self, chosen: CardSet) {
-  claim fails == (@is_off_table(chosen) or (old @turned).toggling(chosen).size() > @deal.turn_limit)
+  spec before = old @position
+  spec after = Position { ..before, turned: before.turned.toggling(chosen) }
+
+  claim fails == (@is_off_table(chosen) or after.turned.size() > @deal.turn_limit)
   claim if fails {
     self == old self
   } else {
-    self == Game { ..old self, turned: (old @turned).toggling(chosen), to_keep: none, past: @past }
+    self == Game { ..old self, position: after, to_keep: none, past: @past }
   }
 
   claim if succeeds {
     every seat in 0..max_cards {
-      @turned.has(seat) == ((old @turned).has(seat) != chosen.has(seat))
+      @position.turned.has(seat) == (before.turned.has(seat) != chosen.has(seat))
     }
   }
 
   if @is_off_table(chosen) { fail Refusal.not_on_table }
-  turned = @turned.toggling(chosen)
+  turned = @position.turned.toggling(chosen)
   if turned.size() > @deal.turn_limit { fail Refusal.too_many_turns }
   @to_keep = none
-  @move_to(Position { ..@position(), turned })
+  @move_to(Position { ..@position, turned })
 }
 
 // Gives the cards this label, or takes their labels off if it's none.
 pub fn Game.label(edit self, chosen: CardSet, label: Bool?) {
   claim fails == @is_off_table(chosen)
-  claim if fails { self == old self } else { @deal == old @deal and @turned == old @turned }
+  claim if fails { self == old self } else { @deal == old @deal and @layout() == old @layout() }
   claim if succeeds {
     every seat in 0..max_cards {
       @label_of(seat) == if chosen.has(seat) { label } else { (old self).label_of(seat) }
@@ -141,17 +130,18 @@ pub fn Game.label(edit self, chosen: CardSet, label: Bool?) {
   }
 
   if @is_off_table(chosen) { fail Refusal.not_on_table }
-  labeled = if label is none { @labeled.without(chosen) } else { @labeled.union(chosen) }
-  labels = if label == true { @labels.union(chosen) } else { @labels.without(chosen) }
+  now = @position
+  labeled = if label is none { now.labeled.without(chosen) } else { now.labeled.union(chosen) }
+  labels = if label == true { now.labels.union(chosen) } else { now.labels.without(chosen) }
   prove labels.without(labeled).is_empty()
-  prove @turned.union(labeled).without(CardSet.first(@deal.cards.size)).is_empty()
-  @move_to(Position { turned: @turned, labeled, labels })
+  prove now.turned.union(labeled).without(CardSet.first(@deal.cards.size)).is_empty()
+  @move_to(Position { ..now, labeled, labels })
 }
 
 // Labels every card at once, starting from A.
 pub fn Game.label_all(edit self, labels: [Bool]) {
   claim fails == (labels.size != @deal.cards.size)
-  claim if fails { self == old self } else { @deal == old @deal and @turned == old @turned }
+  claim if fails { self == old self } else { @deal == old @deal and @layout() == old @layout() }
   claim if succeeds {
     every seat in 0..max_cards { @label_of(seat) == labels.get(seat) }
   }
@@ -159,7 +149,7 @@ pub fn Game.label_all(edit self, labels: [Bool]) {
   if labels.size != @deal.cards.size { fail Refusal.wrong_label_count }
   labeled = CardSet.first(labels.size)
   trues = CardSet.of(labeled.seats().filter(seat => labels[seat]))
-  @move_to(Position { turned: @turned, labeled, labels: trues })
+  @move_to(Position { ..@position, labeled, labels: trues })
 }
 
 // Follows these labels through the upward faces. The table's own labels play no part.
@@ -180,7 +170,7 @@ pub fn Game.suppose(edit self, given: Known) -> Supposition {
 // Puts the latest supposition's labels on their cards.
 pub fn Game.keep(edit self) {
   claim fails == (@to_keep is none)
-  claim if fails { self == old self } else { @deal == old @deal and @turned == old @turned }
+  claim if fails { self == old self } else { @deal == old @deal and @layout() == old @layout() }
   claim if @to_keep is some(known) {
     every seat in 0..max_cards {
       @label_of(seat) == (known.label_of(seat) else (old self).label_of(seat))
@@ -188,14 +178,14 @@ pub fn Game.keep(edit self) {
   }
 
   known = @to_keep else fail Refusal.nothing_to_keep
-  labeled = @labeled.union(known.cards())
-  labels = @labels.without(known.falses).union(known.trues)
-  @move_to(Position { turned: @turned, labeled, labels })
+  labeled = @position.labeled.union(known.cards())
+  labels = @position.labels.without(known.falses).union(known.trues)
+  @move_to(Position { ..@position, labeled, labels })
 }
 
 // Puts the cards back as they were dealt.
 pub fn Game.reset(edit self) {
-  claim every seat in 0..max_cards { not @turned.has(seat) and @label_of(seat) is none }
+  claim every seat in 0..max_cards { not @position.turned.has(seat) and @label_of(seat) is none }
 
   @to_keep = none
   @move_to(Position {})
@@ -209,9 +199,9 @@ pub fn Game.undo(edit self, named: CardSet?) {
     every seat in 0..max_cards { card_lies_as(self, undone_to(old self, named, seat), seat) }
   }
 
-  claim @to_keep == if @turned == old @turned { old @to_keep } else { none }
+  claim @to_keep == if @position.turned == old @position.turned { old @to_keep } else { none }
   claim if (old @past).last() is some(latest) {
-    old @past == if @position() == latest { @past + [latest] } else { @past }
+    old @past == if @position == latest { @past + [latest] } else { @past }
   }
 
   // An undo that would go over the limit gets advice, and no other does.
@@ -219,7 +209,7 @@ pub fn Game.undo(edit self, named: CardSet?) {
     == (named is some(asked)
       and not @is_off_table(asked)
       and (old @past).last() is some(latest)
-      and (old @position()).restoring(asked, latest).turned.size() > @deal.turn_limit)
+      and (old @position).restoring(asked, latest).turned.size() > @deal.turn_limit)
 
   // The undo that's advised is accepted, and takes each named card back to before the latest move.
   claim if fails :no_room_to_undo(_, advised) {
@@ -233,40 +223,38 @@ pub fn Game.undo(edit self, named: CardSet?) {
   claim if fails :no_room_to_undo(turn_count, advised) {
     named is some(asked)
       and @past.last() is some(latest)
-      and turn_count == @position().restoring(asked, latest).turned.size()
+      and turn_count == @position.restoring(asked, latest).turned.size()
       and every seat in 0..max_cards {
         advised.has(seat)
-          == (asked.has(seat) or (@turned.has(seat) and not latest.turned.has(seat)))
+          == (asked.has(seat) or (@position.turned.has(seat) and not latest.turned.has(seat)))
       }
   }
 
   chosen = named else CardSet.first(@deal.cards.size)
   if @is_off_table(chosen) { fail Refusal.not_on_table }
   before = @past.last() else fail Refusal.nothing_to_undo
-  restored = @position().restoring(chosen, before)
+  restored = @position.restoring(chosen, before)
   prove is_legal(before, @deal)
-  proof restoring_everyone(@position(), before, @deal)
+  proof restoring_everyone(@position, before, @deal)
   proof restoring_a_part(self, chosen, before)
-  if restored == @position() { fail Refusal.not_in_move(chosen) }
+  if restored == @position { fail Refusal.not_in_move(chosen) }
 
   // If turning one card back paid for turning another, undoing just the first can go over the
   // limit. Undoing the others too leaves no card turned that wasn't before, so that always fits.
   if restored.turned.size() > @deal.turn_limit {
-    advised = chosen.union(@turned.without(before.turned))
+    advised = chosen.union(@position.turned.without(before.turned))
     proof advice_fits(self, chosen, before, advised)
     fail Refusal.no_room_to_undo(restored.turned.size(), advised)
   }
 
   if restored == before { _ = @past.pop() }
-  if restored.turned != @turned { @to_keep = none }
-  @turned = restored.turned
-  @labeled = restored.labeled
-  @labels = restored.labels
+  if restored.turned != @position.turned { @to_keep = none }
+  @position = restored
 }
 
 // The card has the face and the label that it has in this position.
 pub spec fn card_lies_as(game: Game, position: Position, seat: Seat) -> Bool {
-  game.turned.has(seat) == position.turned.has(seat)
+  game.position.turned.has(seat) == position.turned.has(seat)
     and game.label_of(seat) == position.label_of(seat)
 }
 
@@ -277,14 +265,20 @@ pub spec fn lies_as(game: Game, position: Position) -> Bool {
 // Positions differ only if some card's face or label does.
 pub proof fn position_is_what_shows(game: Game, position: Position) {
   require position.labels.without(position.labeled).is_empty()
-  claim (game.position() == position) == lies_as(game, position)
+  claim (game.position == position) == lies_as(game, position)
+
+  if lies_as(game, position) {
+    cards.same_cards_are_equal(game.position.turned, position.turned)
+    cards.same_cards_are_equal(game.position.labeled, position.labeled)
+    cards.same_cards_are_equal(game.position.labels, position.labels)
+  }
 }
 
 // The position that an undo takes this card's face and label from.
 pub spec fn undone_to(game: Game, named: CardSet?, seat: Seat) -> Position {
   opaque
-  if named is some(chosen) and not chosen.has(seat) { return game.position() }
-  game.past.last() else game.position()
+  if named is some(chosen) and not chosen.has(seat) { return game.position }
+  game.past.last() else game.position
 }
 
 // A whole move can always be taken back. Named cards have to be on the table, one of them has to
@@ -295,7 +289,7 @@ pub spec fn can_undo(game: Game, named: CardSet?) -> Bool {
   chosen = named else return true
   not game.is_off_table(chosen)
     and (any seat in 0..max_cards { chosen.has(seat) and not card_lies_as(game, before, seat) })
-    and game.position().restoring(chosen, before).turned.size() <= game.deal.turn_limit
+    and game.position.restoring(chosen, before).turned.size() <= game.deal.turn_limit
 }
 
 proof fn restoring_everyone(now: Position, before: Position, deal: Deal) {
@@ -308,11 +302,11 @@ proof fn restoring_everyone(now: Position, before: Position, deal: Deal) {
 
 // Restoring the chosen cards changes the table exactly when one of them has a part in the move.
 proof fn restoring_a_part(game: Game, chosen: CardSet, before: Position) {
-  spec restored = game.position().restoring(chosen, before)
+  spec restored = game.position.restoring(chosen, before)
 
   require is_legal(before, game.deal)
 
-  claim (restored != game.position())
+  claim (restored != game.position)
     == any seat in 0..max_cards { chosen.has(seat) and not card_lies_as(game, before, seat) }
 
   position_is_what_shows(game, restored)
@@ -320,11 +314,11 @@ proof fn restoring_a_part(game: Game, chosen: CardSet, before: Position) {
 
 // An undo of more cards is accepted if they include all those that the move turned.
 proof fn advice_fits(game: Game, chosen: CardSet, before: Position, advised: CardSet) {
-  spec restored = game.position().restoring(advised, before)
+  spec restored = game.position.restoring(advised, before)
 
   require game.past.last() == before, is_legal(before, game.deal), not game.is_off_table(chosen)
   require any seat in 0..max_cards { chosen.has(seat) and not card_lies_as(game, before, seat) }
-  require advised == chosen.union(game.turned.without(before.turned))
+  require advised == chosen.union(game.position.turned.without(before.turned))
 
   claim can_undo(game, advised)
 
@@ -335,8 +329,8 @@ proof fn advice_fits(game: Game, chosen: CardSet, before: Position, advised: Car
 
 // Every card has a label, and each label equals the truth of its sentence under those labels.
 pub spec fn is_won(game: Game) -> Bool {
-  (every seat in 0..game.deal.cards.size { game.labeled.has(seat) })
-    and is_consistent(game.layout(), game.labels)
+  (every seat in 0..game.deal.cards.size { game.position.labeled.has(seat) })
+    and is_consistent(game.layout(), game.position.labels)
 }
 
 pub fn Game.verdict(self) -> Verdict {
@@ -352,7 +346,7 @@ pub fn Game.verdict(self) -> Verdict {
   }
 
   // Nobody wins without turning a card.
-  claim if @turned.is_empty() { result is :paradox(_) }
+  claim if @position.turned.is_empty() { result is :paradox(_) }
 
   // The player is only told that there's no paradox if some labels that they can give would work.
   claim if result is not :paradox(_) { is_solvable(@layout()) }
@@ -371,18 +365,20 @@ pub fn Game.verdict(self) -> Verdict {
 
   // A card is never blamed for a label that's right.
   claim if result is :mislabeled(blamed) {
-    every seat in 0..max_cards { blamed.has(seat) == not is_right(@layout(), seat, @labels) }
+    every seat in 0..max_cards {
+      blamed.has(seat) == not is_right(@layout(), seat, @position.labels)
+    }
   }
 
   layout = @layout()
   if paradox.smallest_circle(layout) is some(circle) { return :paradox(circle) }
   proof paradox.can_be_labeled(layout)
-  unlabeled = layout.everyone().without(@labeled)
+  unlabeled = layout.everyone().without(@position.labeled)
   if not unlabeled.is_empty() { return :unlabeled(unlabeled) }
-  if layout.all_agree(layout.everyone(), @labels) {
+  if layout.all_agree(layout.everyone(), @position.labels) {
     :won
   } else {
-    :mislabeled(layout.disagreeing(@labels))
+    :mislabeled(layout.disagreeing(@position.labels))
   }
 }
 
@@ -392,9 +388,14 @@ pub type Hint = turn_back(Seat) | turn(Seat) | label(Seat, Bool) | check
 // turns.
 pub fn Game.hint(self) -> Hint {
   // A hint is never refused, and it sets a card as the repair has it.
-  claim if result is :turn_back(seat) { @turned.has(seat) and not @deal.repair.turned.has(seat) }
+  claim if result is :turn_back(seat) {
+    @position.turned.has(seat) and not @deal.repair.turned.has(seat)
+  }
+
   claim if result is :turn(seat) {
-    @deal.repair.turned.has(seat) and not @turned.has(seat) and @turned.size() < @deal.turn_limit
+    @deal.repair.turned.has(seat)
+      and not @position.turned.has(seat)
+      and @position.turned.size() < @deal.turn_limit
   }
 
   claim if result is :label(seat, label) {
@@ -411,10 +412,11 @@ pub fn Game.hint(self) -> Hint {
   claim if result is :check { is_won(self) }
 
   repair = @deal.repair
-  if @turned.without(repair.turned).seats().first() is some(seat) { return :turn_back(seat) }
-  prove @turned.without(repair.turned).is_empty()
-  prove @turned == repair.turned or @turned.size() < repair.turned.size()
-  if repair.turned.without(@turned).seats().first() is some(seat) { return :turn(seat) }
+  turned = @position.turned
+  if turned.without(repair.turned).seats().first() is some(seat) { return :turn_back(seat) }
+  prove turned.without(repair.turned).is_empty()
+  prove turned == repair.turned or turned.size() < repair.turned.size()
+  if repair.turned.without(turned).seats().first() is some(seat) { return :turn(seat) }
   for seat in 0..@deal.cards.size {
     label = repair.labels.has(seat)
     if @label_of(seat) != label {
@@ -432,7 +434,7 @@ proof fn repair_is_forced(game: Game, seat: Seat) {
   spec label = game.deal.repair.labels.has(seat)
   spec layout = game.layout()
 
-  require game.turned == game.deal.repair.turned, seat < game.deal.cards.size
+  require game.position.turned == game.deal.repair.turned, seat < game.deal.cards.size
 
   claim is_forced(layout, game.labels_before(seat), seat, label)
 
@@ -447,10 +449,10 @@ proof fn repair_is_forced(game: Game, seat: Seat) {
 pub proof fn repair_wins(game: Game) {
   spec repair = game.deal.repair
 
-  require game.turned == repair.turned
+  require game.position.turned == repair.turned
   require every seat in 0..game.deal.cards.size { game.label_of(seat) == repair.labels.has(seat) }
 
   claim is_won(game)
 
-  cards.same_cards_are_equal(game.labels, repair.labels)
+  cards.same_cards_are_equal(game.position.labels, repair.labels)
 }

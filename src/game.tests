@@ -28,9 +28,9 @@ test "turning a card back gives back its turn" {
   var game = Game.new(ring_deal())
   game.turn(set([3]))
   expect game.turn(set([1])) fails :too_many_turns
-  expect game.turned == set([3])
+  expect game.position.turned == set([3])
   game.turn(set([1, 3]))
-  expect game.turned == set([1])
+  expect game.position.turned == set([1])
 }
 
 test "a move that names a missing card changes nothing" {

@@ -51,7 +51,7 @@ pub fn opening(id: DealId, game: Game) -> List<Text> {
 }
 
 pub fn shown_table(id: DealId, game: Game) -> List<Text> {
-  turns = "Cards turned: {game.turned.size()} of {game.deal.turn_limit}."
+  turns = "Cards turned: {game.position.turned.size()} of {game.deal.turn_limit}."
   ["Level {id.level}, deal {id.number}. {turns}", ""] + wording.table_lines(game)
 }
 
@@ -75,7 +75,7 @@ fn score_words(score: Score) -> Text {
 }
 
 fn mismatch_line(game: Game, seat: Seat) -> Text {
-  label = game.labels.has(seat)
+  label = game.position.labels.has(seat)
   "  {letter(seat)} is labeled {label}, but under your labels its claim is {not label}."
 }
 
@@ -124,10 +124,10 @@ pub fn refusal(game: Game, reason: Refusal) -> List<Text> {
     ]
     :too_many_turns => {
       limit = "Only {game.deal.turn_limit.with_noun("card", "cards")} may be turned at a time."
-      if game.turned.is_empty() {
+      if game.position.turned.is_empty() {
         [limit]
       } else {
-        ["{limit} Turned so far: {names(game.turned)}. Turn a card again to put it back."]
+        ["{limit} Turned so far: {names(game.position.turned)}. Turn a card again to put it back."]
       }
     }
   }

@@ -8,6 +8,7 @@ import ./dealer { DealId, last_level }
 import ./game { Game, Refusal, can_undo, card_lies_as, is_won, lies_as, undone_to }
 import ./narration
 import ./paradox { is_paradox }
+import ./position { Position }
 import ./replies
 import ./score { Score }
 import ./supposition
@@ -65,7 +66,7 @@ pub fn Session.respond(edit self, command: Command, fresh_number: u32) -> List<T
   // An undo that names cards changes no other card.
   claim if command is :undo(some(named)) {
     every seat in 0..max_cards {
-      named.has(seat) or card_lies_as(@game, old @game.position(), seat)
+      named.has(seat) or card_lies_as(@game, old @game.position, seat)
     }
   }
 

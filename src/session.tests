@@ -78,7 +78,7 @@ test "reset puts the cards back and takes the labels off" {
   var sitting = ring_session()
   for line in ["turn b", "true a", "false c", "reset"] { _ = sitting.say(line) }
   dealt = ring_session().game
-  expect sitting.game.position() == dealt.position()
+  expect sitting.game.position == dealt.position
   expect sitting.game.deal == dealt.deal and sitting.game.to_keep is none
   expect Session { ..sitting, game: dealt } == ring_session()
 }
@@ -120,7 +120,7 @@ test "label replaces every label, and leaves the cards as they lie" {
   var sitting = ring_session()
   for line in ["turn b", "true a b", "false c", "label fttf"] { _ = sitting.say(line) }
   expect List.filled_by(5, seat => sitting.game.label_of(seat)) == [false, true, true, false, none]
-  expect sitting.game.turned == CardSet.of([1])
+  expect sitting.game.position.turned == CardSet.of([1])
 }
 
 test "reset keeps the counts of checks and hints" {
@@ -139,7 +139,7 @@ test "a hint to turn a card back can be typed in" {
   var sitting = ring_session()
   _ = sitting.say("turn d")
   _ = sitting.say(command_in(sitting.say("hint")))
-  expect sitting.game.turned.is_empty()
+  expect sitting.game.position.turned.is_empty()
 }
 
 test "a hint to label a card can be typed in" {
@@ -161,7 +161,8 @@ test "typing what the hints say wins, with one hint for each thing that's wrong"
 
   repair = sitting.game.deal.repair
   seats = sitting.game.layout().everyone().seats()
-  wrong_faces = seats.count(seat => sitting.game.turned.has(seat) != repair.turned.has(seat))
+  wrong_faces =
+    seats.count(seat => sitting.game.position.turned.has(seat) != repair.turned.has(seat))
   wrong_labels = seats.count(seat => sitting.game.label_of(seat) != repair.labels.has(seat))
   wrong = wrong_faces + wrong_labels
   for _ in 0..wrong { _ = sitting.say(command_in(sitting.say("hint"))) }
@@ -558,9 +559,9 @@ fn follows_advice(take sitting: Session, named: CardSet) -> Bool {
   expect sitting.say(command_in(reply)).starts_with("Level ")
   before = game.past.last() else panic("there was no move")
   for seat in named.seats() {
-    expect sitting.game.turned.has(seat) == before.turned.has(seat)
-    expect sitting.game.labeled.has(seat) == before.labeled.has(seat)
-    expect sitting.game.labels.has(seat) == before.labels.has(seat)
+    expect sitting.game.position.turned.has(seat) == before.turned.has(seat)
+    expect sitting.game.position.labeled.has(seat) == before.labeled.has(seat)
+    expect sitting.game.position.labels.has(seat) == before.labels.has(seat)
   }
 
   true
@@ -573,7 +574,7 @@ test "whatever was played, typing what a refused undo says gives the named cards
   for _ in 0..100 {
     // An undo can only go over the limit after a turn that puts cards back and turns others.
     picked = CardSet.of(rng.sample(seats, sitting.game.deal.turn_limit))
-    swapped = picked.toggling(sitting.game.turned)
+    swapped = picked.toggling(sitting.game.position.turned)
     _ = sitting.say(match rng.below(4) {
       0 => "{rng.below(2) == 0} {names(picked)}"
       1 => "undo {letter(seats[rng.below(seats.size)])}"

@@ -17,8 +17,8 @@ pub spec fn is_accepted(sitting: Session, command: Command) -> Bool {
 
   game = sitting.game
   match command {
-    :turn(chosen) =>
-      are_on_table(game, chosen) and game.turned.toggling(chosen).size() <= game.deal.turn_limit
+    :turn(chosen) => are_on_table(game, chosen)
+      and game.position.turned.toggling(chosen).size() <= game.deal.turn_limit
     :label(chosen, _) => are_on_table(game, chosen)
     :label_all(labels) => labels.size == game.deal.cards.size
     :suppose(given) => are_on_table(game, given.cards())
@@ -49,8 +49,7 @@ pub spec fn is_fresh(sitting: Session, id: DealId) -> Bool {
   sitting.id == id
     and not sitting.is_solved
     and sitting.score == Score {}
-    and sitting.game.turned.is_empty()
-    and sitting.game.labeled.is_empty()
+    and sitting.game.position == Position {}
     and sitting.game.to_keep is none
     and sitting.game.past.is_empty()
     and sitting.game.verdict() is :paradox(cited)
@@ -60,17 +59,17 @@ pub spec fn is_fresh(sitting: Session, id: DealId) -> Bool {
 // The cards are the same, and each lies and is labeled as the command leaves it.
 pub spec fn cards_follow(before: Game, command: Command, after: Game) -> Bool {
   after.deal == before.deal and every seat in 0..max_cards {
-    after.turned.has(seat) == is_turned_after(before, command, seat)
+    after.position.turned.has(seat) == is_turned_after(before, command, seat)
       and after.label_of(seat) == label_after(before, command, seat)
   }
 }
 
 spec fn is_turned_after(game: Game, command: Command, seat: Seat) -> Bool {
   match command {
-    :turn(chosen) if chosen.has(seat) => not game.turned.has(seat)
+    :turn(chosen) if chosen.has(seat) => not game.position.turned.has(seat)
     :reset => false
     :undo(named) => undone_to(game, named, seat).turned.has(seat)
-    else => game.turned.has(seat)
+    else => game.position.turned.has(seat)
   }
 }
 
@@ -88,10 +87,10 @@ spec fn label_after(game: Game, command: Command, seat: Seat) -> Bool? {
 // A move is remembered exactly when it changes a card. An undo forgets the latest move once nothing
 // is left of it, and no other.
 pub spec fn past_follows(before: Game, command: Command, after: Game) -> Bool {
-  if is_move(command) and after.position() != before.position() {
-    after.past == before.past + [before.position()]
-  } else if command is :undo(_) and before.past.last() == after.position() {
-    before.past == after.past + [after.position()]
+  if is_move(command) and after.position != before.position {
+    after.past == before.past + [before.position]
+  } else if command is :undo(_) and before.past.last() == after.position {
+    before.past == after.past + [after.position]
   } else {
     after.past == before.past
   }
@@ -106,7 +105,7 @@ pub spec fn to_keep_follows(before: Game, command: Command, after: Game) -> Bool
       after.to_keep == if supposed.clash is none { supposed.known } else { none }
     }
     :turn(_) | :reset => after.to_keep is none
-    :undo(_) if after.turned != before.turned => after.to_keep is none
+    :undo(_) if after.position.turned != before.position.turned => after.to_keep is none
     else => after.to_keep == before.to_keep
   }
 }

@@ -9,10 +9,10 @@ pub fn can_still_be_won(take sitting: Session) -> Bool {
   if sitting.is_solved { return true }
   repair = sitting.game.deal.repair
   labels = List.filled_by(sitting.game.deal.cards.size, seat => repair.labels.has(seat))
-  _ = sitting.respond(:turn(sitting.game.turned.toggling(repair.turned)), 0)
-  proof cards.same_cards_are_equal(sitting.game.turned, repair.turned)
+  _ = sitting.respond(:turn(sitting.game.position.turned.toggling(repair.turned)), 0)
+  proof cards.same_cards_are_equal(sitting.game.position.turned, repair.turned)
   _ = sitting.respond(:label_all(labels), 0)
-  proof cards.same_cards_are_equal(sitting.game.turned, repair.turned)
+  proof cards.same_cards_are_equal(sitting.game.position.turned, repair.turned)
   proof game.repair_wins(sitting.game)
   _ = sitting.respond(:check, 0)
   sitting.is_solved
@@ -40,8 +40,8 @@ proof fn keeping_every_label_wins(before: Game, known: Known, after: Game) {
   require before.layout().everyone().without(known.cards()).is_empty()
   claim is_won(after)
 
-  cards.same_cards_are_equal(after.turned, before.turned)
-  cards.same_cards_are_equal(after.labels, known.trues)
+  cards.same_cards_are_equal(after.position.turned, before.position.turned)
+  cards.same_cards_are_equal(after.position.labels, known.trues)
 }
 
 // A move and then undo leave every face and label as they were, and the earlier moves still to take
@@ -52,19 +52,13 @@ pub fn undo_takes_back(take sitting: Session, move: Command) -> Bool {
 
   before = copy sitting.game
   _ = sitting.respond(move, 0)
-  if look_alike(sitting.game, before) { return true }
-  prove sitting.game.past.last() == before.position()
+  if sitting.game.position == before.position { return true }
+  prove sitting.game.past.last() == before.position
   prove is_accepted(sitting, :undo(none))
   _ = sitting.respond(:undo(none), 0)
-  prove lies_as(sitting.game, before.position())
-  proof game.position_is_what_shows(sitting.game, before.position())
-  look_alike(sitting.game, before) and sitting.game.past == before.past
-}
-
-fn look_alike(a: Game, b: Game) -> Bool {
-  every seat in 0..max_cards {
-    a.turned.has(seat) == b.turned.has(seat) and a.label_of(seat) == b.label_of(seat)
-  }
+  prove lies_as(sitting.game, before.position)
+  proof game.position_is_what_shows(sitting.game, before.position)
+  sitting.game.position == before.position and sitting.game.past == before.past
 }
 
 // While any listed circle is standing, the table is a paradox.

@@ -78,7 +78,7 @@ pub fn table_lines(game: Game) -> List<Text> {
   all = game.deal.cards
   var lines = List<Text>()
   for seat, card in all {
-    is_turned = game.turned.has(seat)
+    is_turned = game.position.turned.has(seat)
     upward = sentence(game.layout().upward(seat), seat, all)
     hidden = sentence(if is_turned { card.front } else { card.back }, seat, all)
     label = if game.label_of(seat) is some(truth) { "{truth}".pad_end(5) } else { "  ?  " }

@@ -13,24 +13,26 @@ pub proof fn position_is_what_shows(game: Game, position: Position) {
   }
 }
 
-proof fn restoring_everyone(now: Position, before: Position, deal: Deal) {
-  spec everyone = CardSet.first(deal.cards.size)
+// Restoring every card on the table takes back the whole move.
+proof fn restoring_everyone(game: Game) {
+  claim if game.past.last() is some(before) {
+    game.position.restoring(CardSet.first(game.deal.cards.size), before) == before
+  }
 
-  require is_legal(now, deal), is_legal(before, deal)
-
-  claim now.restoring(everyone, before) == before
+  if game.past.last() is some(before) { prove is_legal(before, game.deal) }
 }
 
 // Restoring the chosen cards changes the table exactly when one of them has a part in the move.
-proof fn restoring_a_part(game: Game, chosen: CardSet, before: Position) {
-  spec restored = game.position.restoring(chosen, before)
+proof fn restoring_a_part(game: Game, chosen: CardSet) {
+  claim if game.past.last() is some(before) {
+    (game.position.restoring(chosen, before) != game.position)
+      == has_part_in_move(game, chosen, before)
+  }
 
-  require is_legal(before, game.deal)
-
-  claim (restored != game.position)
-    == any seat in 0..max_cards { chosen.has(seat) and not card_lies_as(game, before, seat) }
-
-  position_is_what_shows(game, restored)
+  if game.past.last() is some(before) {
+    prove is_legal(before, game.deal)
+    position_is_what_shows(game, game.position.restoring(chosen, before))
+  }
 }
 
 // An undo of more cards is accepted if they include all those that the move turned.
@@ -38,7 +40,7 @@ proof fn advice_fits(game: Game, chosen: CardSet, before: Position, advised: Car
   spec restored = game.position.restoring(advised, before)
 
   require game.past.last() == before, is_legal(before, game.deal), not game.is_off_table(chosen)
-  require any seat in 0..max_cards { chosen.has(seat) and not card_lies_as(game, before, seat) }
+  require has_part_in_move(game, chosen, before)
   require advised == chosen.union(game.position.turned.without(before.turned))
 
   claim can_undo(game, advised)

@@ -53,10 +53,20 @@ pub fn CardSet.within(self, other: CardSet) -> CardSet { CardSet { bits: @bits &
 pub fn CardSet.without(self, other: CardSet) -> CardSet { CardSet { bits: @bits & ~other.bits } }
 pub fn CardSet.toggling(self, other: CardSet) -> CardSet { CardSet { bits: @bits ^ other.bits } }
 
+pub fn CardSet.is_subset_of(self, other: CardSet) -> Bool { @without(other).is_empty() }
+
+// Whether these are all among the cards that were dealt.
+pub fn CardSet.is_on_table(self, cards: Cards) -> Bool {
+  claim result == has_no_empty_seat(self, cards)
+
+  @is_subset_of(CardSet.first(cards.size))
+}
+
 // The claims are stated in terms of sets, so this pins down what the bit operations mean.
 pub proof fn sets_behave_as_sets(a: CardSet, b: CardSet) {
   claim a.size() == range_list(0, max_cards).count(seat => a.has(seat))
   claim a.is_empty() == every seat in 0..max_cards { not a.has(seat) }
+  claim a.is_subset_of(b) == every seat in 0..max_cards { b.has(seat) or not a.has(seat) }
   claim every seat in 0..max_cards {
     a.within(b).has(seat) == (a.has(seat) and b.has(seat))
       and a.union(b).has(seat) == (a.has(seat) or b.has(seat))
@@ -177,6 +187,10 @@ pub fn Layout.disagreeing(self, labels: Labels) -> CardSet {
 }
 
 // The rest of this file gives the rules of the game, in the terms that the claims use.
+
+pub spec fn has_no_empty_seat(set: CardSet, cards: Cards) -> Bool {
+  every seat in cards.size..max_cards { not set.has(seat) }
+}
 
 // How many of the first `size` cards have this color and are labeled true.
 pub spec fn true_count(cards: Cards, size: Int, color: Color, labels: Labels) -> Int {

@@ -10,6 +10,12 @@ test "a set lists its cards in order, once each" {
   expect CardSet.first(0).is_empty() and CardSet.first(8).size() == 8
 }
 
+test "a set is on the table unless it has an empty seat" {
+  cards: Cards = List.filled(4, plain(:red, :one(0, true)))
+  expect each(CardSet {}, CardSet.of([0, 3]), CardSet.first(4)).is_on_table(cards)
+  expect not each(CardSet.of([4]), CardSet.of([0, 7])).is_on_table(cards)
+}
+
 // Returns the sentence's truth when neither of A and B is true, then only A, only B, and both.
 fn truth_table(sentence: Sentence) -> Text {
   cards: Cards = [plain(:red, sentence), plain(:red, sentence), plain(:blue, sentence)]

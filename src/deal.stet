@@ -20,8 +20,8 @@ pub type Deal {
   // Only the repair's labels work on its faces, so a hint can give a reason for each.
   claim has_no_rival(Layout { cards: @cards, turned: @repair.turned }, @repair.labels)
   // The repair needs no card that isn't on the table.
-  claim @repair.turned.without(CardSet.first(@cards.size)).is_empty()
-  claim @repair.labels.without(CardSet.first(@cards.size)).is_empty()
+  claim @repair.turned.is_on_table(@cards)
+  claim @repair.labels.is_on_table(@cards)
 
 // Returns none unless the cards speak only of one another and start in paradox, and the repair
 // works within the limit, with the only labels that work on its faces.
@@ -32,7 +32,7 @@ pub fn Deal.of(cards: Cards, turn_limit: Size, repair: Repair) -> Deal? {
       and repair.turned.size() <= turn_limit
       and is_consistent(Layout { cards, turned: repair.turned }, repair.labels)
       and has_no_rival(Layout { cards, turned: repair.turned }, repair.labels)
-      and repair.turned.union(repair.labels).without(CardSet.first(cards.size)).is_empty())
+      and repair.turned.union(repair.labels).is_on_table(cards))
   claim if result is some(made) {
     made.cards == cards and made.turn_limit == turn_limit and made.repair == repair
   }
@@ -41,11 +41,11 @@ pub fn Deal.of(cards: Cards, turn_limit: Size, repair: Repair) -> Deal? {
   everyone = repaired.everyone()
   for card in cards {
     subjects = card.front.subjects(cards).union(card.back.subjects(cards))
-    if not subjects.without(everyone).is_empty() { return none }
+    if not subjects.is_on_table(cards) { return none }
   }
 
-  if not repair.turned.without(everyone).is_empty() { return none }
-  if not repair.labels.without(everyone).is_empty() { return none }
+  if not repair.turned.is_on_table(cards) { return none }
+  if not repair.labels.is_on_table(cards) { return none }
   if repair.turned.size() > turn_limit { return none }
   if not repaired.all_agree(everyone, repair.labels) { return none }
   if paradox.other_labels_work(repaired, repair.labels) { return none }

@@ -53,6 +53,6 @@ test "whatever works on some layout is found, with no needless turn" (
   on_table = labels.within(everyone)
   if layout.all_agree(everyone, on_table) {
     expect repairs(layout.cards)
-      .any(found => found.labels == on_table and found.turned.without(layout.turned).is_empty())
+      .any(found => found.labels == on_table and found.turned.is_subset_of(layout.turned))
   }
 }

@@ -42,7 +42,7 @@ test "a card's faces differ, and speak only of cards on the table" (id: DealId) 
   for card in made.cards {
     expect card.front != card.back
     subjects = card.front.subjects(made.cards).union(card.back.subjects(made.cards))
-    expect subjects.without(CardSet.first(made.cards.size)).is_empty()
+    expect subjects.is_on_table(made.cards)
   }
 }
 

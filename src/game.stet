@@ -31,8 +31,8 @@ pub type Game {
 // a card that has a label counts as true.
 spec fn is_legal(position: Position, deal: Deal) -> Bool {
   position.turned.size() <= deal.turn_limit
-    and position.turned.union(position.labeled).without(CardSet.first(deal.cards.size)).is_empty()
-    and position.labels.without(position.labeled).is_empty()
+    and position.turned.union(position.labeled).is_on_table(deal.cards)
+    and position.labels.is_subset_of(position.labeled)
 }
 
 pub type Refusal =
@@ -79,11 +79,6 @@ pub fn Game.labels_before(self, seat: Seat) -> Known {
   Known { trues: earlier.within(@position.labels), falses: earlier.without(@position.labels) }
 }
 
-// Whether any of the chosen cards isn't in this deal.
-fn Game.is_off_table(self, chosen: CardSet) -> Bool {
-  not chosen.without(CardSet.first(@deal.cards.size)).is_empty()
-}
-
 // Every move goes through here. If it changes nothing, there's nothing to take back.
 fn Game.move_to(edit self, next: Position) {
   proved require is_legal(next, @deal)
@@ -101,7 +96,7 @@ pub fn Game.turn(edit self, chosen: CardSet) {
   spec before = old @position
   spec after = Position { ..before, turned: before.turned.toggling(chosen) }
 
-  claim fails == (@is_off_table(chosen) or after.turned.size() > @deal.turn_limit)
+  claim succeeds == (chosen.is_on_table(@deal.cards) and after.turned.size() <= @deal.turn_limit)
   claim if fails {
     self == old self
   } else {
@@ -114,7 +109,7 @@ pub fn Game.turn(edit self, chosen: CardSet) {
     }
   }
 
-  if @is_off_table(chosen) { fail Refusal.not_on_table }
+  if not chosen.is_on_table(@deal.cards) { fail Refusal.not_on_table }
   turned = @position.turned.toggling(chosen)
   if turned.size() > @deal.turn_limit { fail Refusal.too_many_turns }
   @to_keep = none
@@ -123,7 +118,7 @@ pub fn Game.turn(edit self, chosen: CardSet) {
 
 // Gives the cards this label, or takes their labels off if it's none.
 pub fn Game.label(edit self, chosen: CardSet, label: Bool?) {
-  claim fails == @is_off_table(chosen)
+  claim succeeds == chosen.is_on_table(@deal.cards)
   claim if fails { self == old self } else { @deal == old @deal and @layout() == old @layout() }
   claim if succeeds {
     every seat in 0..max_cards {
@@ -131,12 +126,12 @@ pub fn Game.label(edit self, chosen: CardSet, label: Bool?) {
     }
   }
 
-  if @is_off_table(chosen) { fail Refusal.not_on_table }
+  if not chosen.is_on_table(@deal.cards) { fail Refusal.not_on_table }
   now = @position
   labeled = if label is none { now.labeled.without(chosen) } else { now.labeled.union(chosen) }
   labels = if label == true { now.labels.union(chosen) } else { now.labels.without(chosen) }
-  prove labels.without(labeled).is_empty()
-  prove now.turned.union(labeled).without(CardSet.first(@deal.cards.size)).is_empty()
+  prove labels.is_subset_of(labeled)
+  prove now.turned.union(labeled).is_on_table(@deal.cards)
   @move_to(Position { ..now, labeled, labels })
 }
 
@@ -156,14 +151,14 @@ pub fn Game.label_all(edit self, labels: [Bool]) {
 
 // Follows these labels through the upward faces. The table's own labels play no part.
 pub fn Game.suppose(edit self, given: Known) -> Supposition {
-  claim fails == @is_off_table(given.cards())
+  claim succeeds == given.cards().is_on_table(@deal.cards)
   claim if fails { self == old self } else { self == Game { ..old self, to_keep: @to_keep } }
   claim if succeeds { result == supposition.follow(@layout(), given) }
   claim if succeeds {
     @to_keep == if result.clash is none { result.known } else { none }
   }
 
-  if @is_off_table(given.cards()) { fail Refusal.not_on_table }
+  if not given.cards().is_on_table(@deal.cards) { fail Refusal.not_on_table }
   supposed = supposition.follow(@layout(), given)
   @to_keep = if supposed.clash is none { supposed.known } else { none }
   supposed
@@ -203,7 +198,7 @@ pub fn Game.verdict(self) -> Verdict {
   claim (result is :won) == is_won(self)
   claim (result is :paradox(_)) == is_paradox(@layout())
   claim if result is :paradox(circle) { is_contradiction(@layout(), circle) }
-  claim if result is :paradox(circle) { not circle.is_empty() and not @is_off_table(circle) }
+  claim if result is :paradox(circle) { not circle.is_empty() and circle.is_on_table(@deal.cards) }
 
   claim if result is :paradox(circle) {
     every group: CardSet {
@@ -280,7 +275,7 @@ pub fn Game.hint(self) -> Hint {
   repair = @deal.repair
   turned = @position.turned
   if turned.without(repair.turned).seats().first() is some(seat) { return :turn_back(seat) }
-  prove turned.without(repair.turned).is_empty()
+  prove turned.is_subset_of(repair.turned)
   prove turned == repair.turned or turned.size() < repair.turned.size()
   if repair.turned.without(turned).seats().first() is some(seat) { return :turn(seat) }
   for seat in 0..@deal.cards.size {

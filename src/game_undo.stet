@@ -35,7 +35,7 @@ pub fn Game.undo(edit self, named: CardSet?) {
 fn Game.position_after_undo(self, chosen: CardSet) -> Position {
   claim if succeeds { is_legal(result, @deal) }
 
-  if @is_off_table(chosen) { fail Refusal.not_on_table }
+  if not chosen.is_on_table(@deal.cards) { fail Refusal.not_on_table }
   before = @past.last() else fail Refusal.nothing_to_undo
   restored = @position.restoring(chosen, before)
   prove is_legal(before, @deal)
@@ -50,7 +50,7 @@ fn Game.position_after_undo(self, chosen: CardSet) -> Position {
 // If turning one card back paid for turning another, undoing just the first can go over the limit.
 // Undoing the others too leaves no card turned that wasn't before, so that always fits.
 fn Game.advised_undo(self, chosen: CardSet, before: Position) -> CardSet {
-  proved require @past.last() == before and not @is_off_table(chosen)
+  proved require @past.last() == before and chosen.is_on_table(@deal.cards)
   proved require has_part_in_move(self, chosen, before)
   claim can_undo(self, result) by { advice_fits(self, chosen, before, result) }
 
@@ -91,7 +91,7 @@ pub spec fn can_undo(game: Game, named: CardSet?) -> Bool {
   opaque
   before = game.past.last() else return false
   chosen = named else return true
-  not game.is_off_table(chosen)
+  chosen.is_on_table(game.deal.cards)
     and has_part_in_move(game, chosen, before)
     and turn_count_after_undo(game, chosen) <= game.deal.turn_limit
 }
@@ -109,7 +109,7 @@ pub spec fn turn_count_after_undo(game: Game, chosen: CardSet) -> Int {
 // Only an undo that names cards can go over the limit.
 pub spec fn goes_over_limit(game: Game, named: CardSet?) -> Bool {
   named is some(chosen)
-    and not game.is_off_table(chosen)
+    and chosen.is_on_table(game.deal.cards)
     and turn_count_after_undo(game, chosen) > game.deal.turn_limit
 }
 

@@ -3,7 +3,7 @@ part of game
 
 // Positions differ only if some card's face or label does.
 pub proof fn position_is_what_shows(game: Game, position: Position) {
-  require position.labels.without(position.labeled).is_empty()
+  require position.labels.is_subset_of(position.labeled)
   claim (game.position == position) == lies_as(game, position)
 
   if lies_as(game, position) {
@@ -39,13 +39,15 @@ proof fn restoring_a_part(game: Game, chosen: CardSet) {
 proof fn advice_fits(game: Game, chosen: CardSet, before: Position, advised: CardSet) {
   spec restored = game.position.restoring(advised, before)
 
-  require game.past.last() == before, is_legal(before, game.deal), not game.is_off_table(chosen)
+  require game.past.last() == before,
+    is_legal(before, game.deal),
+    chosen.is_on_table(game.deal.cards)
   require has_part_in_move(game, chosen, before)
   require advised == chosen.union(game.position.turned.without(before.turned))
 
   claim can_undo(game, advised)
 
-  prove restored.turned.without(before.turned).is_empty()
+  prove restored.turned.is_subset_of(before.turned)
   prove restored.turned.size() <= before.turned.size()
-  prove not game.is_off_table(advised)
+  prove advised.is_on_table(game.deal.cards)
 }

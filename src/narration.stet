@@ -8,7 +8,7 @@ import ./wording { labeling, letter, names }
 pub fn explain(layout: Layout, circle: CardSet) -> List<Text> {
   // Cards are only ever cited if they really can't all be labeled consistently.
   proved require is_contradiction(layout, circle)
-  proved require circle.without(layout.everyone()).is_empty()
+  proved require circle.is_on_table(layout.cards)
 
   // Every paradox can be told. The recursion is only as deep as the walk.
   claim terminates
@@ -19,7 +19,7 @@ pub fn explain(layout: Layout, circle: CardSet) -> List<Text> {
   for seat in circle.seats() { lines.push("  {quote(layout, seat)}") }
   lines.push("")
   steps = walk.through(layout, circle)
-  proof stays_on_table(steps, layout, circle, Known {})
+  proof sound_walk_uses_dealt_cards(steps, layout, circle, Known {})
   tell(steps, layout, Known {}, "  ", edit lines)
   lines + ["", "No labels can work until at least one of {names(circle)} shows its other side."]
 }
@@ -38,7 +38,7 @@ pub fn reason(layout: Layout, earlier: Known, card: Seat, label: Bool) -> List<T
   lines.push("  Suppose {letter(card)} is {not label}.")
   known = earlier.supposing(card, not label)
   steps = walk.through(layout, layout.everyone(), known)
-  proof stays_on_table(steps, layout, layout.everyone(), known)
+  proof sound_walk_uses_dealt_cards(steps, layout, layout.everyone(), known)
   tell(steps, layout, known, "    ", edit lines)
   lines
 }
@@ -70,7 +70,7 @@ fn quote(layout: Layout, seat: Seat) -> Text {
 }
 
 fn tell(steps: Walk, layout: Layout, known: Known, indent: Str, edit lines: List<Text>) {
-  proved require is_on_table(steps, layout)
+  proved require uses_dealt_cards(steps, layout)
   claim never panics except ["deep recursion"]
 
   match steps {
@@ -124,15 +124,16 @@ fn grounds(group: CardSet, known: Known) -> Text? {
 }
 
 // Each step uses the sentence of a card that's on the table.
-spec fn is_on_table(steps: Walk, layout: Layout) -> Bool {
+spec fn uses_dealt_cards(steps: Walk, layout: Layout) -> Bool {
   match steps {
     :clash(card) => card < layout.cards.size
-    :deduce(card, _, rest) => card < layout.cards.size and is_on_table(rest, layout)
-    :suppose(_, if_true, if_false) => is_on_table(if_true, layout) and is_on_table(if_false, layout)
+    :deduce(card, _, rest) => card < layout.cards.size and uses_dealt_cards(rest, layout)
+    :suppose(_, if_true, if_false) =>
+      uses_dealt_cards(if_true, layout) and uses_dealt_cards(if_false, layout)
   }
 }
 
-proof fn stays_on_table(steps: Walk, layout: Layout, circle: CardSet, known: Known) {
-  require is_sound(steps, layout, circle, known), circle.without(layout.everyone()).is_empty()
-  claim is_on_table(steps, layout)
+proof fn sound_walk_uses_dealt_cards(steps: Walk, layout: Layout, circle: CardSet, known: Known) {
+  require is_sound(steps, layout, circle, known), circle.is_on_table(layout.cards)
+  claim uses_dealt_cards(steps, layout)
 }

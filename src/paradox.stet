@@ -12,7 +12,7 @@ pub spec fn is_paradox(layout: Layout) -> Bool {
 }
 
 spec fn is_solution(layout: Layout, labels: Labels) -> Bool {
-  labels.without(layout.everyone()).is_empty() and is_consistent(layout, labels)
+  labels.is_on_table(layout.cards) and is_consistent(layout, labels)
 }
 
 pub spec fn is_solvable(layout: Layout) -> Bool {
@@ -81,9 +81,7 @@ pub fn other_labels_work(layout: Layout, labels: Labels) -> Bool {
 pub fn smallest_circle(layout: Layout) -> CardSet? {
   claim (result is not none) == is_paradox(layout)
   claim if result is some(circle) { is_contradiction(layout, circle) }
-  claim if result is some(circle) {
-    not circle.is_empty() and circle.without(layout.everyone()).is_empty()
-  }
+  claim if result is some(circle) { not circle.is_empty() and circle.is_on_table(layout.cards) }
 
   claim if result is some(circle) {
     every group: CardSet {
@@ -115,6 +113,6 @@ proof fn empty_seats_add_nothing(layout: Layout, group: CardSet) {
 
   spec seated = group.within(layout.everyone())
   claim is_contradiction(layout, seated)
-  claim group.without(layout.everyone()).is_empty()
+  claim group.is_on_table(layout.cards)
     or (seated.bits < group.bits and seated.size() < group.size())
 }

@@ -32,6 +32,6 @@ expect smallest_circle(layout_of([])) is none
 
 test "a circle has cards, and they are all on the table" (layout: Layout) {
   if smallest_circle(layout) is some(circle) {
-    expect not circle.is_empty() and circle.without(layout.everyone()).is_empty()
+    expect not circle.is_empty() and circle.is_on_table(layout.cards)
   }
 }

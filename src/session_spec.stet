@@ -17,19 +17,15 @@ pub spec fn is_accepted(sitting: Session, command: Command) -> Bool {
 
   game = sitting.game
   match command {
-    :turn(chosen) => are_on_table(game, chosen)
+    :turn(chosen) => chosen.is_on_table(game.deal.cards)
       and game.position.turned.toggling(chosen).size() <= game.deal.turn_limit
-    :label(chosen, _) => are_on_table(game, chosen)
+    :label(chosen, _) => chosen.is_on_table(game.deal.cards)
     :label_all(labels) => labels.size == game.deal.cards.size
-    :suppose(given) => are_on_table(game, given.cards())
+    :suppose(given) => given.cards().is_on_table(game.deal.cards)
     :keep => game.to_keep is not none
     :undo(named) => can_undo(game, named)
     :reset | :check | :hint | :circles | :show | :new(_, _) | :next | :help | :quit => true
   }
-}
-
-spec fn are_on_table(game: Game, chosen: CardSet) -> Bool {
-  every seat in game.deal.cards.size..max_cards { not chosen.has(seat) }
 }
 
 pub spec fn deal_asked_for(current: DealId, command: Command, fresh_number: u32) -> DealId? {
@@ -100,7 +96,7 @@ pub spec fn past_follows(before: Game, command: Command, after: Game) -> Bool {
 // turns a card.
 pub spec fn to_keep_follows(before: Game, command: Command, after: Game) -> Bool {
   match command {
-    :suppose(given) if are_on_table(before, given.cards()) => {
+    :suppose(given) if given.cards().is_on_table(before.deal.cards) => {
       supposed = supposition.follow(before.layout(), given)
       after.to_keep == if supposed.clash is none { supposed.known } else { none }
     }

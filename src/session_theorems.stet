@@ -21,7 +21,7 @@ pub fn can_still_be_won(take sitting: Session) -> Bool {
 // After "Every card agrees", keep and check win.
 pub fn agreement_wins(take sitting: Session, given: Known) -> Bool {
   proved require not sitting.is_solved
-  proved require given.cards().without(sitting.game.layout().everyone()).is_empty()
+  proved require given.cards().is_on_table(sitting.game.deal.cards)
   claim result
 
   layout = sitting.game.layout()
@@ -37,7 +37,7 @@ pub fn agreement_wins(take sitting: Session, given: Known) -> Bool {
 
 proof fn keeping_every_label_wins(before: Game, known: Known, after: Game) {
   require before.to_keep == known, cards_follow(before, :keep, after)
-  require before.layout().everyone().without(known.cards()).is_empty()
+  require before.layout().everyone().is_subset_of(known.cards())
   claim is_won(after)
 
   cards.same_cards_are_equal(after.position.turned, before.position.turned)

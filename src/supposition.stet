@@ -20,7 +20,7 @@ pub fn Supposition.open_cards(self, layout: Layout) -> CardSet {
 }
 
 pub fn follow(layout: Layout, given: Known) -> Supposition {
-  proved require is_self_contained(layout.cards) and is_on_table(layout, given)
+  proved require is_self_contained(layout.cards) and given.cards().is_on_table(layout.cards)
   claim result.given == given and extends(result.known, given)
 
   // It never rules out a labeling that works and fits what was supposed.
@@ -38,7 +38,7 @@ pub fn follow(layout: Layout, given: Known) -> Supposition {
 
   var known = given, steps = List<Step>()
   loop {
-    invariant is_on_table(layout, known) and extends(known, given)
+    invariant known.cards().is_on_table(layout.cards) and extends(known, given)
 
     // No step has lost a labeling that works.
     invariant every labels: Labels {
@@ -96,27 +96,23 @@ spec fn is_clash(layout: Layout, card: Seat, known: Known) -> Bool {
   known.cards().has(card) and cannot_be_right(layout, card, known)
 }
 
-spec fn is_on_table(layout: Layout, known: Known) -> Bool {
-  known.cards().without(layout.everyone()).is_empty()
-}
-
 // The labels are for cards on the table, and if no card is left open, they work.
 pub spec fn can_be_kept(layout: Layout, known: Known) -> Bool {
-  is_on_table(layout, known)
-    and if layout.everyone().without(known.cards()).is_empty() {
-      is_consistent(layout, known.trues)
-    }
+  known.cards().is_on_table(layout.cards)
+    and if layout.everyone().is_subset_of(known.cards()) { is_consistent(layout, known.trues) }
 }
 
 // Labels that are right for the card are still right with every empty seat false, and with every
 // one true. So the step can't learn about any of them.
 proof fn step_stays_on_table(layout: Layout, step: Step) {
-  require is_self_contained(layout.cards), is_on_table(layout, step.before), is_sound(step, layout)
-  claim is_on_table(layout, step.after)
+  require is_self_contained(layout.cards),
+    step.before.cards().is_on_table(layout.cards),
+    is_sound(step, layout)
+  claim step.after.cards().is_on_table(layout.cards)
 
   prove every labels: Labels {
     if step.before.allows(labels) and is_right(layout, step.card, labels) {
-      is_on_table(layout, step.after)
+      step.after.cards().is_on_table(layout.cards)
     }
   } by {
     spec fewest = labels.within(layout.everyone())
@@ -131,11 +127,11 @@ proof fn step_stays_on_table(layout: Layout, step: Step) {
 }
 
 proof fn no_clash_can_be_kept(layout: Layout, known: Known) {
-  require is_self_contained(layout.cards), is_on_table(layout, known)
+  require is_self_contained(layout.cards), known.cards().is_on_table(layout.cards)
   require every card in 0..layout.cards.size { not is_clash(layout, card, known) }
   claim can_be_kept(layout, known)
 
-  if layout.everyone().without(known.cards()).is_empty() {
+  if layout.everyone().is_subset_of(known.cards()) {
     prove every card in 0..layout.cards.size { is_right(layout, card, known.trues) } by {
       walk.settled_card_is_right(layout, card, known, layout.everyone())
     }

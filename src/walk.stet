@@ -26,7 +26,7 @@ pub fn Known.supposing(self, card: Seat, label: Bool) -> Known {
 }
 
 pub fn Known.allows(self, labels: Labels) -> Bool {
-  @trues.without(labels).is_empty() and @falses.within(labels).is_empty()
+  @trues.is_subset_of(labels) and @falses.within(labels).is_empty()
 }
 
 // Keeps only the labels that these share.

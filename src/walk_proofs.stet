@@ -7,7 +7,7 @@ pub spec fn unknown_count(known: Known) -> Int { max_cards - known.cards().size(
 pub spec fn is_coherent(known: Known) -> Bool { known.trues.within(known.falses).is_empty() }
 
 pub spec fn extends(after: Known, known: Known) -> Bool {
-  known.trues.without(after.trues).is_empty() and known.falses.without(after.falses).is_empty()
+  known.trues.is_subset_of(after.trues) and known.falses.is_subset_of(after.falses)
 }
 
 // The walk is sound, and short enough that counting its steps can't overflow.

@@ -1,6 +1,6 @@
 // Puts cards and tables into English.
 import unicode/wrapping
-import ./cards { Bound, CardSet, Cards, Seat, Sentence }
+import ./cards { Bound, CardSet, Cards, Layout, Seat, Sentence }
 import ./game { Game }
 
 pub fn letter(seat: Seat) -> Char { Char('A' + u8(seat)) }
@@ -75,19 +75,29 @@ pub fn sentence(said: Sentence, speaker: Seat, cards: Cards) -> Text {
 
 // Returns two lines for each card: the face that counts, and the one underneath.
 pub fn table_lines(game: Game) -> List<Text> {
-  all = game.deal.cards
+  layout = game.layout()
   var lines = List<Text>()
-  for seat, card in all {
-    is_turned = game.position.turned.has(seat)
-    upward = sentence(game.layout().upward(seat), seat, all)
-    hidden = sentence(if is_turned { card.front } else { card.back }, seat, all)
-    label = if game.label_of(seat) is some(truth) { "{truth}".pad_end(5) } else { "  ?  " }
-    mark = if is_turned { "turned" } else { "" }
-    lines.push("  {letter(seat)}  {card.color.name.pad_end(4)}  [{label}]  {upward}")
-    lines.push("     {mark.pad_end(17)}other side: {hidden}")
+  for seat in 0..layout.cards.size {
+    lines.push(upward_line(layout, seat, game.label_of(seat)))
+    lines.push(hidden_line(layout, seat))
   }
 
   lines
+}
+
+fn upward_line(layout: Layout, seat: Seat, label: Bool?) -> Text {
+  color = layout.cards[seat].color.name
+  mark = if label is some(truth) { "{truth}".pad_end(5) } else { "  ?  " }
+  upward = sentence(layout.upward(seat), seat, layout.cards)
+  "  {letter(seat)}  {color.pad_end(4)}  [{mark}]  {upward}"
+}
+
+fn hidden_line(layout: Layout, seat: Seat) -> Text {
+  card = layout.cards[seat]
+  is_turned = layout.turned.has(seat)
+  mark = if is_turned { "turned" } else { "" }
+  hidden = sentence(if is_turned { card.front } else { card.back }, seat, layout.cards)
+  "     {mark.pad_end(17)}other side: {hidden}"
 }
 
 const screen_width = 80

@@ -29,7 +29,12 @@ pub type Session {
 pub fn Session.new(id: DealId) -> Session {
   claim is_fresh(result, id) and result.game.deal == dealer.deal(id)
 
-  var sitting = Session { id, game: Game.new(dealer.deal(id)) }
+  Session.opened(id, Game.new(dealer.deal(id)))
+}
+
+// Returns a sitting at this game, with its opening's circle listed.
+fn Session.opened(id: DealId, take game: Game) -> Session {
+  var sitting = Session { id, game }
   sitting.judge()
   sitting
 }

@@ -2,20 +2,27 @@ import random
 import ./samples { ring_deal }
 import ./wording { letter, names }
 
+// Returns a sitting at the hand-made ring, whose replies can be worked out from samples.tests. Its
+// id only gives the heading and the level, since the dealer has no part in it.
 fn ring_session() -> Session {
-  Session { id: DealId { level: 1, number: 0 }, game: Game.new(ring_deal()) }
+  Session.opened(DealId { level: 1, number: 0 }, Game.new(ring_deal()))
 }
 
 // Returns a real deal, after these commands.
 fn played(level: dealer.Level, number: u32, lines: [Str]) -> Session {
   var sitting = Session.new(DealId { level, number })
-  for line in lines { _ = sitting.say(line) }
+  sitting.say_all(lines)
   sitting
 }
 
+// Types a line, and returns the reply. A deal that would be random is number 77.
 fn Session.say(edit self, line: Str) -> Text {
   command = commands.parse(line) else panic("the line is blank")
   @respond(command, 77).join("\n")
+}
+
+fn Session.say_all(edit self, lines: [Str]) {
+  for line in lines { _ = @say(line) }
 }
 
 test "each check says what stands in the way, until the win" {
@@ -40,7 +47,7 @@ test "each check says what stands in the way, until the win" {
 
 test "a solved table stays as it is" {
   var sitting = ring_session()
-  for line in ["turn b", "label tfft", "check"] { _ = sitting.say(line) }
+  sitting.say_all(["turn b", "label tfft", "check"])
   solved = copy sitting
   expect sitting.say(
     each(
@@ -76,7 +83,7 @@ test "a refused move says why" {
 
 test "reset puts the cards back and takes the labels off" {
   var sitting = ring_session()
-  for line in ["turn b", "true a", "false c", "reset"] { _ = sitting.say(line) }
+  sitting.say_all(["turn b", "true a", "false c", "reset"])
   dealt = ring_session().game
   expect sitting.game.position == dealt.position
   expect sitting.game.deal == dealt.deal and sitting.game.to_keep is none
@@ -97,7 +104,7 @@ test "hints lead from a wrong turn to the win, and are counted" {
   expect sitting.say("hint") == "Hint: D has to go back. Type: turn D"
   _ = sitting.say("turn d")
   expect sitting.say("hint") == "Hint: B has to be turned. Type: turn B"
-  for line in ["turn b", "label tftf"] { _ = sitting.say(line) }
+  sitting.say_all(["turn b", "label tftf"])
   expect sitting.say("hint") == """
     You rightly have A true and B false.
       Suppose C is true.
@@ -118,14 +125,14 @@ test "hints lead from a wrong turn to the win, and are counted" {
 
 test "label replaces every label, and leaves the cards as they lie" {
   var sitting = ring_session()
-  for line in ["turn b", "true a b", "false c", "label fttf"] { _ = sitting.say(line) }
+  sitting.say_all(["turn b", "true a b", "false c", "label fttf"])
   expect List.filled_by(5, seat => sitting.game.label_of(seat)) == [false, true, true, false, none]
   expect sitting.game.position.turned == CardSet.of([1])
 }
 
 test "reset keeps the counts of checks and hints" {
   var sitting = ring_session()
-  for line in ["check", "hint", "reset", "turn b", "label tfft"] { _ = sitting.say(line) }
+  sitting.say_all(["check", "hint", "reset", "turn b", "label tfft"])
   expect sitting.say("check").contains("You win, with 2 checks and 1 hint!")
 }
 
@@ -271,8 +278,7 @@ test "keep replaces only the supposition's labels, and can be repeated" {
   var sitting =
     played(3, 42, ["turn B F", "true A D", "suppose A false", "suppose D false", "keep"])
   expect sitting.marks() == "T??FT?"
-  _ = sitting.say(each("clear E", "false E", "true D"))
-  _ = sitting.say("keep")
+  sitting.say_all([each("clear E", "false E", "true D"), "keep"])
   expect sitting.marks() == "T??FT?"
 }
 
@@ -281,7 +287,7 @@ expect played(1, 1, []).say("keep") == nothing_to_keep
 test "there's nothing to keep after a contradiction, a turn, a reset or a new deal" {
   var sitting = played(2, 7, ["turn D", "suppose A true"])
   lines = each("suppose E false", "turn D", "turn D;turn D", "reset", "new 2 7", "next")
-  for line in lines.split(';') { _ = sitting.say(line) }
+  sitting.say_all(lines.split(';').list())
   before = copy sitting
   expect sitting.say("keep") == nothing_to_keep and sitting == before
 }
@@ -295,33 +301,33 @@ test "a reset that turns nothing back still leaves nothing to keep" {
 
 test "refused commands, labels and questions leave the supposition as it was" {
   var sitting = played(1, 1, ["turn A", "suppose a, b are false and D true"])
-  for line in [
+  sitting.say_all([
     "suppose H true", "turn B", "turn H", "label TTTF", "check", "hint", "show", "keep",
-  ] {
-    _ = sitting.say(line)
-  }
+  ])
 
   expect sitting.marks() == "FFFT"
 }
 
 test "the score counts only this deal's accepted suppositions" {
   var sitting = played(1, 1, ["suppose A true", "new 1 1", "turn A", "suppose A false"])
-  for line in ["suppose H true", "keep", "keep"] { _ = sitting.say(line) }
+  sitting.say_all(["suppose H true", "keep", "keep"])
   expect sitting.say("check").contains("\nYou win, with 1 check, 1 supposition and no hints!\n")
 }
 
 test "reset keeps the count of suppositions" {
   var sitting = played(2, 7, ["turn D", "suppose A true", "suppose E true", "suppose E false"])
-  for line in ["suppose A true", "reset", "turn D", "label TTFFT"] { _ = sitting.say(line) }
+  sitting.say_all(["suppose A true", "reset", "turn D", "label TTFFT"])
   expect sitting.say("check").contains("\nYou win, with 1 check, 4 suppositions and no hints!\n")
 }
+
+expect ring_session().say("circles") == "A, B and C, as dealt: standing."
 
 test "circles lists each paradox once, through a reset, until the next deal" {
   var sitting = played(5, 42, [])
   expect sitting.say("circles") == "A and H, as dealt: standing."
-  for line in ["turn C", "check"] { _ = sitting.say(line) }
+  sitting.say_all(["turn C", "check"])
   expect sitting.say("circles") == "A and H, as dealt: standing."
-  for line in ["turn H", "check", "check"] { _ = sitting.say(line) }
+  sitting.say_all(["turn H", "check", "check"])
   expect sitting.say("circles") == """
     A and H, as dealt: broken.
     A, E and H, with H turned: standing.
@@ -361,14 +367,14 @@ test "only a hint about a label gives a reason, and A's starts from no labels" {
         With D false, C's claim holds, yet C is false. Contradiction!
     Hint: A is false. Type: false A
     """
-  for line in ["false A", "true B"] { _ = sitting.say(line) }
+  sitting.say_all(["false A", "true B"])
   expect sitting.say("hint") == """
     You rightly have A false.
       Suppose B is true.
         With A false, B's claim fails, yet B is true. Contradiction!
     Hint: B is false. Type: false B
     """
-  for line in ["label FFFT", "hint"] { _ = sitting.say(line) }
+  sitting.say_all(["label FFFT", "hint"])
   expect sitting.say("check").contains("You win, with 1 check and 3 hints!")
 }
 
@@ -401,7 +407,7 @@ test "undo takes back each kind of move, as far as the table as dealt" {
   expect sitting.say("undo") == nothing_to_undo
   for move in ["turn A", "true B", "false B C", "clear C", "label TTFF", "keep", "reset"] {
     tables.push(sitting.say("show"))
-    for line in ["suppose A false", move] { _ = sitting.say(line) }
+    sitting.say_all(["suppose A false", move])
   }
 
   for shown in reverse tables { expect sitting.say("undo") == shown }
@@ -429,9 +435,7 @@ test "a new deal forgets the moves" {
 test "an undo that turns a card leaves nothing to keep, and none brings a supposition back" {
   var sitting = played(1, 1, ["turn A", "suppose A false", "undo"])
   expect sitting.say("keep") == nothing_to_keep
-  for line in ["turn A", "suppose A false", each("turn A", "reset"), "undo"] {
-    _ = sitting.say(line)
-  }
+  sitting.say_all(["turn A", "suppose A false", each("turn A", "reset"), "undo"])
 
   expect sitting.say("keep") == nothing_to_keep
   _ = sitting.say("label FFFT")
@@ -506,7 +510,7 @@ test "an undo that would go over the turn limit is refused" {
   expect sitting.say("turn B")
     == "Only 1 card may be turned at a time. Turned so far: A. Turn a card again to put it back."
   expect sitting == before
-  for line in each("undo", "undo A B", "undo A;undo B").split(';') { _ = sitting.say(line) }
+  sitting.say_all(each("undo", "undo A B", "undo A;undo B").split(';').list())
   expect sitting.game == played(1, 1, ["turn B"]).game
 }
 
@@ -592,7 +596,7 @@ test "whatever was played, typing what a refused undo says gives the named cards
 test "only the part that's taken back decides whether there's still something to keep" {
   var sitting = played(3, 42, ["turn B", "true C", "reset", "suppose A false", "undo C", "keep"])
   expect sitting.marks() == "F?T???"
-  for line in ["undo", "undo B"] { _ = sitting.say(line) }
+  sitting.say_all(["undo", "undo B"])
   expect sitting.say("keep") == nothing_to_keep
 }
 

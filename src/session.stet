@@ -15,11 +15,11 @@ import ./supposition
 import ./walk { Known }
 
 pub type Session {
-  id: DealId,
-  game: Game,
-  circles: List<Circle> = [],  // the paradoxes shown in this deal, oldest first
-  is_solved: Bool = false,
-  score: Score = Score {},
+  pub readonly id: DealId,
+  pub readonly game: Game,
+  pub readonly circles: List<Circle> = [],  // the paradoxes shown in this deal, oldest first
+  pub readonly is_solved: Bool = false,
+  pub readonly score: Score = Score {},
 }
   // A deal only counts as solved while its table agrees with itself.
   claim if @is_solved { is_won(@game) }

@@ -44,7 +44,7 @@ pub spec fn deal_asked_for(current: DealId, command: Command, fresh_number: u32)
 pub spec fn is_fresh(sitting: Session, id: DealId) -> Bool {
   sitting.id == id
     and not sitting.is_solved
-    and sitting.score == Score {}
+    and sitting.score == Score { checks: 0, suppositions: 0, hints: 0 }
     and sitting.game.position == Position {}
     and sitting.game.to_keep is none
     and sitting.game.past.is_empty()

@@ -14,10 +14,10 @@ expect_text 'Paradox! A, B, C and D'
 expect_text 'No paradox now!'
 expect_text 'Goodbye.'
 
-# The README's examples.
 printf 'turn a\nlabel ffft\ncheck\n' | "$PROGRAM" --deal 1 > out
 expect_text 'You win, with 1 check and no hints!'
 
+# The README's example.
 printf 'turn a\nsuppose a false\nkeep\ncheck\ncircles\n' | "$PROGRAM" --deal 1 > out
 expect_text 'You win, with 1 check, 1 supposition and no hints!'
 expect_text 'A, B, C and D, as dealt: broken.'

@@ -275,7 +275,6 @@ pub fn Game.hint(self) -> Hint {
   repair = @deal.repair
   turned = @position.turned
   if turned.without(repair.turned).seats().first() is some(seat) { return :turn_back(seat) }
-  prove turned.is_subset_of(repair.turned)
   prove turned == repair.turned or turned.size() < repair.turned.size()
   if repair.turned.without(turned).seats().first() is some(seat) { return :turn(seat) }
   for seat in 0..@deal.cards.size {
